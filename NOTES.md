@@ -1,0 +1,18 @@
+# Notes
+
+## Open questions about the spec
+- **When are two placements distinct?** Here, when the side, the turn or the shift differs. So a
+  symmetric bracket is listed once for each way round, even over the same plate holes, since its
+  body may only fit one way.
+- **Which sizes are compatible?** Here, equal diameters, unless the user allows a difference with
+  `--tolerance`.
+- **Does a new hole that only touches an existing one break into it?** Here it does, since no wall
+  would be left between them.
+
+## Rules that must always hold
+1. A hole that's said to line up has exactly the center of a plate hole, and a compatible size.
+2. Drilling where I'm told makes the bracket fit: a placement never stretches or skews it.
+3. No hole that I'm told to drill breaks into one that's in the plate.
+4. No placement with two or more matches is missed, on either side, unless it breaks rule 3.
+5. No placement is listed twice.
+6. The placements with the most matches come first.
