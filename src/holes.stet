@@ -1,0 +1,54 @@
+// A pattern of holes, and the text that describes one.
+
+pub data Point { x: Int, y: Int }
+
+// Six places are enough to write a 64th of an inch exactly.
+pub type Length = Decimal(6)
+pub type Diameter = Length where it > 0
+
+pub data Hole { center: Point, diameter: Diameter }
+
+pub type Pattern { pub readonly holes: List<Hole> }
+  claim has_distinct_centers(@holes)
+
+pub spec fn has_distinct_centers(holes: [Hole]) -> Bool {
+  every i in 0..holes.size {
+    every j in 0..i { holes[i].center != holes[j].center }
+  }
+}
+
+pub table Problem | message: Str {
+  wrong_fields    | "expected X Y DIAMETER, with spaces between them"
+  bad_coordinate  | "a coordinate must be a whole number that fits in 64 bits"
+  bad_diameter    | "a diameter must be above 0 and below 9.2e12, with at most 6 decimal places"
+  repeated_center | "an earlier line has a hole with the same center"
+}
+
+pub data InvalidLine { number: Int, problem: Problem }
+
+fn parse_hole(line: Str) -> Hole {
+  words = line.words().list()
+  [x_text, y_text, diameter_text] = words else fail Problem.wrong_fields
+  x = x_text.to_int() else fail Problem.bad_coordinate
+  y = y_text.to_int() else fail Problem.bad_coordinate
+  length = Length.read(diameter_text) else fail Problem.bad_diameter
+  diameter = Diameter.of(length) else fail Problem.bad_diameter
+  Hole { center: Point { x, y }, diameter }
+}
+
+// Reads a hole from each line, such as "10 -20 4.5". A # starts a comment.
+pub fn Pattern.parse(text: Str) -> Pattern {
+  var holes = List<Hole>(), centers = Set<Point>()
+  for index, line in text.trim_prefix("\u{feff}").lines() {
+    (content, _) = line.cut('#')
+    if content.is_blank() { continue }
+
+    number = index + 1
+    hole = parse_hole(content) catch problem { fail InvalidLine { number, problem } }
+    if centers.has(hole.center) { fail InvalidLine { number, problem: :repeated_center } }
+    centers.add(hole.center)
+    holes.push(hole)
+  }
+
+  Pattern { holes }
+}

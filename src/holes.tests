@@ -1,0 +1,48 @@
+fn hole(x: Int, y: Int, diameter: Diameter) -> Hole { Hole { center: Point { x, y }, diameter } }
+
+test "comments, blank lines, tabs, CR LF and a byte-order mark are allowed" {
+  pattern = Pattern.parse("\u{feff}0 0 4\r\n# a comment\n\n  -10\t+20  4.5 # another\n")
+  expect pattern.holes == [hole(0, 0, 4), hole(-10, 20, 4.5)]
+}
+
+test "a pattern may be empty, and its holes may overlap" {
+  expect Pattern.parse("").holes.is_empty()
+  expect Pattern.parse("0 0 8\n3 0 4").holes.size == 2
+}
+
+test "a line needs exactly three fields" {
+  expect Pattern.parse(each("1 2", "1 2 3 4", "1,2,3")) fails InvalidLine {
+    number: 1,
+    problem: :wrong_fields,
+  }
+}
+
+test "a center is two whole numbers" {
+  expect Pattern.parse(each("1.5 2 3", "1 y 3", "9223372036854775808 0 3")) fails InvalidLine {
+    number: 1,
+    problem: :bad_coordinate,
+  }
+}
+
+test "a diameter is above zero, and is never rounded" {
+  expect Pattern.parse(
+    "1 2 {each("0", "-4", "M4", "4,5", "4.0000001", "1e13")}"
+  ) fails InvalidLine { number: 1, problem: :bad_diameter }
+}
+
+test "a center is used once, and blank lines count toward a line's number" {
+  expect Pattern.parse("1 2 3\n\n1 2 4") fails InvalidLine { number: 3, problem: :repeated_center }
+}
+
+test "any holes read back as they were written" (holes: List<Hole>) {
+  text = holes.map(hole => "{hole.center.x} {hole.center.y} {hole.diameter}").join("\n")
+  if Set.of(holes.map(hole => hole.center)).size == holes.size {
+    expect Pattern.parse(text).holes == holes
+  } else {
+    expect Pattern.parse(text) fails InvalidLine { problem: :repeated_center, .. }
+  }
+}
+
+test "any text is read or refused without a panic" (text: Text) {
+  _ = Pattern.parse(text) catch _ { return }
+}
