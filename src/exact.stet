@@ -1,0 +1,43 @@
+// Plane geometry with no rounding. Products of coordinates outgrow 128 bits, so these are big
+// integers.
+import big { Integer }
+import ./holes { Point }
+
+pub data Vector { x: Integer, y: Integer }
+
+pub fn Vector.to(point: Point) -> Vector {
+  Vector { x: Integer.from_int(point.x), y: Integer.from_int(point.y) }
+}
+
+pub fn Vector.add(self, other: Vector) -> Vector {
+  Vector { x: @x.add(other.x), y: @y.add(other.y) }
+}
+
+pub fn Vector.sub(self, other: Vector) -> Vector {
+  Vector { x: @x.sub(other.x), y: @y.sub(other.y) }
+}
+
+pub fn Vector.scaled(self, factor: Integer) -> Vector {
+  Vector { x: @x.mul(factor), y: @y.mul(factor) }
+}
+
+pub fn Vector.dot(self, other: Vector) -> Integer { @x.mul(other.x).add(@y.mul(other.y)) }
+
+pub fn Vector.cross(self, other: Vector) -> Integer { @x.mul(other.y).sub(@y.mul(other.x)) }
+
+// Multiplies as complex numbers do, which adds the angles and multiplies the lengths.
+pub fn Vector.times(self, other: Vector) -> Vector {
+  Vector { x: @x.mul(other.x).sub(@y.mul(other.y)), y: @x.mul(other.y).add(@y.mul(other.x)) }
+}
+
+pub fn squared_distance(a: Point, b: Point) -> Integer {
+  step = Vector.to(b).sub(Vector.to(a))
+  step.dot(step)
+}
+
+// A point whose coordinates are fractions, which need not be in lowest terms.
+pub data Spot { numerator: Vector, denominator: Integer } where denominator.sign() > 0
+
+pub fn Spot.is_at(self, point: Point) -> Bool {
+  @numerator == Vector.to(point).scaled(@denominator)
+}

@@ -1,0 +1,43 @@
+// A way to lay the bracket down: flip it or not, turn it about its origin, and then shift it.
+import big { Integer }
+import ./exact { Spot, Vector, squared_distance }
+import ./holes { Point }
+
+// A flipped bracket is turned over from left to right, so x becomes -x.
+pub type Side = face_up | flipped
+
+// The turn's cosine and sine, and the shift, are fractions over one denominator.
+pub type Placement {
+  pub readonly side: Side,
+  pub readonly turn: Vector,
+  pub readonly shift: Vector,
+  pub readonly denominator: Integer,
+}
+
+fn Side.apply(self, point: Point) -> Vector {
+  vector = Vector.to(point)
+  match self {
+    :face_up => vector
+    :flipped => Vector { x: vector.x.neg(), y: vector.y }
+  }
+}
+
+// Returns the placement on this side that takes a to p, and b to q.
+pub fn Placement.joining(side: Side, a: Point, b: Point, p: Point, q: Point) -> Placement {
+  require a != b, squared_distance(a, b) == squared_distance(p, q)
+
+  // The two steps have one length, so their dot and cross products, over its square, are the
+  // cosine and the sine of the angle between them. No square root is needed.
+  start = side.apply(a)
+  from = side.apply(b).sub(start)
+  onto = Vector.to(q).sub(Vector.to(p))
+  turn = Vector { x: from.dot(onto), y: from.cross(onto) }
+  denominator = from.dot(from)
+  shift = Vector.to(p).scaled(denominator).sub(turn.times(start))
+  Placement { side, turn, shift, denominator }
+}
+
+// Returns where a point of the bracket lands on the plate.
+pub fn Placement.place(self, point: Point) -> Spot {
+  Spot { numerator: @turn.times(@side.apply(point)).add(@shift), denominator: @denominator }
+}
