@@ -41,3 +41,11 @@ pub data Spot { numerator: Vector, denominator: Integer } where denominator.sign
 pub fn Spot.is_at(self, point: Point) -> Bool {
   @numerator == Vector.to(point).scaled(@denominator)
 }
+
+// Rounds a coordinate down. Returns none if the result doesn't fit.
+pub fn floor(numerator: Integer, denominator: Integer) -> i128? {
+  require denominator.sign() > 0
+
+  division = numerator.div_rem_floor(denominator) else panic("the denominator is positive")
+  division.quotient.to_i128()
+}
