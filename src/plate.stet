@@ -20,7 +20,14 @@ pub fn Plate.new(pattern: Pattern) -> Plate {
   Plate { holes: pattern.holes.sorted_by(hole => (hole.center.x, hole.center.y)), widest }
 }
 
-fn are_compatible(a: Diameter, b: Diameter, tolerance: Tolerance) -> Bool {
+// Returns the holes whose centers are within this distance of the vertical line at x.
+pub fn Plate.strip(self, x: i128, distance: i128) -> [Hole] {
+  start = @holes.partition_point(hole => hole.center.x + distance < x)
+  end = @holes.partition_point(hole => hole.center.x - distance <= x)
+  @holes[start..end]
+}
+
+pub fn are_compatible(a: Diameter, b: Diameter, tolerance: Tolerance) -> Bool {
   (a.units - b.units).abs() <= tolerance.units
 }
 
@@ -43,11 +50,9 @@ pub fn Plate.landing(self, spot: Spot, diameter: Diameter, tolerance: Tolerance)
   y = floor(spot.numerator.y, spot.denominator) else return :needs_drilling
 
   longest_reach = reach(diameter, @widest)
-  first = @holes.partition_point(hole => hole.center.x + longest_reach < x)
   var meets_a_hole = false
-  for hole in @holes[first..] {
+  for hole in @strip(x, longest_reach) {
     center = hole.center
-    if center.x - longest_reach > x { break }
     if center.y + longest_reach < y or center.y - longest_reach > y { continue }
 
     // A match needs no drilling, so it wins even if another hole overlaps it.

@@ -1,0 +1,91 @@
+// Finds the placements. Two matches fix a placement on each side, so it's enough to try every pair
+// of the bracket's holes on every pair of the plate's that's the same distance apart.
+import big { Integer }
+import ./exact { squared_distance }
+import ./holes { Hole, Pattern, Point }
+import ./placement { Placement, Side }
+import ./plate { Landing, Plate, Tolerance, are_compatible }
+
+pub data Job { bracket: Pattern, plate: Plate, tolerance: Tolerance }
+
+// A usable placement, and what each of the bracket's holes lands on, in the bracket's order.
+pub data Fit { placement: Placement, landings: List<Landing> }
+
+pub fn Fit.matches(self) -> Int { @landings.count(landing => landing is :lines_up(_)) }
+
+// The positions of two of the bracket's holes in its list.
+data Pair { first: Size, second: Size } where first < second
+
+// The bracket's pairs by squared distance. No pair is farther apart than the span.
+data Index { pairs: Map<Integer, List<Pair>>, span: i128 }
+
+// The length of a path that follows the axes, which is never less than the straight distance.
+fn grid_distance(a: Point, b: Point) -> i128 { (i128(a.x) - b.x).abs() + (i128(a.y) - b.y).abs() }
+
+fn Index.new(holes: [Hole]) -> Index {
+  var pairs = Map<Integer, List<Pair>>(), span: i128 = 0
+  for second in 0..holes.size {
+    for first in 0..second {
+      (a, b) = (holes[first].center, holes[second].center)
+      pairs.get_or_insert(squared_distance(a, b), []).push(Pair { first, second })
+      span = max(span, grid_distance(a, b))
+    }
+  }
+
+  Index { pairs, span }
+}
+
+// Checks the placement against each of the bracket's holes. Every pair of a placement's matches
+// suggests it, so to list it once, this only accepts it from its first two.
+fn Job.check(self, take placement: Placement, pair: Pair) -> Fit? {
+  var landings = List<Landing>()
+  for at, hole in @bracket.holes {
+    landing = @plate.landing(placement.place(hole.center), hole.diameter, @tolerance)
+    if landing is :breaks_in { return none }
+
+    is_in_pair = at == pair.first or at == pair.second
+    if at <= pair.second and (landing is :lines_up(_)) != is_in_pair { return none }
+    landings.push(landing)
+  }
+
+  Fit { placement, landings }
+}
+
+// Tries the pair's first hole on p and its second on q, which are the same distance apart.
+fn Job.try_pair(self, side: Side, pair: Pair, p: Hole, q: Hole) -> Fit? {
+  (a, b) = (@bracket.holes[pair.first], @bracket.holes[pair.second])
+  if not are_compatible(a.diameter, p.diameter, @tolerance) { return none }
+  if not are_compatible(b.diameter, q.diameter, @tolerance) { return none }
+  @check(Placement.joining(side, a.center, b.center, p.center, q.center), pair)
+}
+
+// Returns the fits whose first two matches are on p and q.
+fn Job.fits_on(self, index: Index, p: Hole, q: Hole) -> List<Fit> {
+  var fits = List<Fit>()
+  pairs = index.pairs.get(squared_distance(p.center, q.center)) else return fits
+  for pair in pairs {
+    if @try_pair(:face_up, pair, p, q) is some(fit) { fits.push(fit) }
+    if @try_pair(:flipped, pair, p, q) is some(fit) { fits.push(fit) }
+  }
+
+  fits
+}
+
+// Returns the fits whose first match is on p.
+fn Job.fits_from(self, index: Index, p: Hole) -> List<Fit> {
+  var fits = List<Fit>()
+  for q in @plate.strip(p.center.x, index.span) {
+    if (i128(q.center.y) - p.center.y).abs() <= index.span { fits.append(@fits_on(index, p, q)) }
+  }
+
+  fits
+}
+
+// Returns every fit with two or more matches, best first.
+pub fn Job.fits(self) -> List<Fit> {
+  index = Index.new(@bracket.holes)
+  var fits = List<Fit>()
+  for p in @plate.holes { fits.append(@fits_from(index, p)) }
+  fits.sort_by(fit => -fit.matches())
+  fits
+}
