@@ -41,3 +41,11 @@ pub fn Placement.joining(side: Side, a: Point, b: Point, p: Point, q: Point) -> 
 pub fn Placement.place(self, point: Point) -> Spot {
   Spot { numerator: @turn.times(@side.apply(point)).add(@shift), denominator: @denominator }
 }
+
+// Returns the counterclockwise turn, from 0 to 360. It's approximate, so no match depends on it.
+pub fn Placement.degrees(self) -> F64 {
+  cos = @turn.x.divide_to_float(@denominator) else panic("a cosine is from -1 to 1")
+  sin = @turn.y.divide_to_float(@denominator) else panic("a sine is from -1 to 1")
+  angle = sin.atan2(cos).to_degrees()
+  if angle < 0.0 { angle + 360.0 } else { angle }
+}

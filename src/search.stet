@@ -81,11 +81,11 @@ fn Job.fits_from(self, index: Index, p: Hole) -> List<Fit> {
   fits
 }
 
-// Returns every fit with two or more matches, best first.
+// Returns every fit with two or more matches, most first. Ties go face up first, and then by angle.
 pub fn Job.fits(self) -> List<Fit> {
   index = Index.new(@bracket.holes)
   var fits = List<Fit>()
   for p in @plate.holes { fits.append(@fits_from(index, p)) }
-  fits.sort_by(fit => -fit.matches())
+  fits.sort_by(fit => (-fit.matches(), fit.placement.side == :flipped, fit.placement.degrees()))
   fits
 }

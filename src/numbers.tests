@@ -1,0 +1,23 @@
+fn both(numerator: Int, denominator: Int) -> Text {
+  (top, bottom) = (Integer.from_int(numerator), Integer.from_int(denominator))
+  "{fraction(top, bottom)} {rounded(top, bottom)}"
+}
+
+expect both(0, 25) == "0 0.000"
+expect both(-75, 25) == "-3 -3.000"
+expect both(-60, 25) == "-12/5 -2.400"
+expect both(2, 13) == "2/13 0.154"
+expect both(-1, 13) == "-1/13 -0.077"
+expect both(-1, 4225) == "-1/4225 0.000"
+expect both(4224, 4225) == "4224/4225 1.000"
+expect both(Int.max_value(), 5) == "9223372036854775807/5 1844674407370955161.400"
+
+test "a fraction keeps its value, and is in lowest terms" (numerator: i32, below: u16) {
+  denominator = Int(below) + 1
+  text = fraction(Integer.from_int(numerator), Integer.from_int(denominator))
+  (top_text, bottom_text) = text.cut('/')
+  top = top_text.to_int() else panic("not a number")
+  bottom = (bottom_text else "1").to_int() else panic("not a number")
+  expect top * denominator == bottom * numerator
+  expect bottom > 0 and top.gcd(bottom) == 1
+}

@@ -1,0 +1,48 @@
+import ./holes { Pattern }
+import ./plate { Plate }
+import ./search { Job }
+
+fn entries(bracket_text: Str, plate: Str) -> List<Text> {
+  bracket = Pattern.parse(bracket_text)
+  job = Job { bracket, plate: Plate.new(Pattern.parse(plate)), tolerance: 0 }
+  job.fits().map(fit => entry(1, fit, bracket.holes))
+}
+
+expect heading(0) == "No placements.\n"
+expect heading(1) == "1 placement.\n"
+expect heading(1200) == "1,200 placements.\n"
+
+test "a position between whole numbers is given exactly, and as a decimal" {
+  expect entries("0 0 4\n50 0 5\n0 21 3.25", "100 100 4\n130 140 5")[0] == """
+
+    1. 2 of 3 holes line up
+      face up, turned about 53.130 degrees (cos 3/5, sin 4/5)
+      origin at (100, 100)
+      (0, 0): lines up with (100, 100)
+      (50, 0): lines up with (130, 140)
+      (0, 21): drill 3.25 at (416/5, 563/5), about (83.200, 112.600)
+
+    """
+}
+
+test "a flipped bracket is mirrored before it's turned" {
+  expect entries("10 0 4\n60 0 5\n10 30 10", "0 0 4\n0 50 5")[1] == """
+
+    1. 2 of 3 holes line up
+      flipped, turned 270 degrees
+      origin at (0, -10)
+      (10, 0): lines up with (0, 0)
+      (60, 0): lines up with (0, 50)
+      (10, 30): drill 10 at (30, 0)
+
+    """
+}
+
+test "ties are listed face up first, and then by angle" {
+  expect entries("0 0 4\n9 0 4", "0 0 4\n0 -9 4").map(text => Text(text.lines()[2].trim())) == [
+    "face up, turned 90 degrees",
+    "face up, turned 270 degrees",
+    "flipped, turned 90 degrees",
+    "flipped, turned 270 degrees",
+  ]
+}
