@@ -1,22 +1,28 @@
-// holematch BRACKET PLATE
+// holematch BRACKET PLATE [--tolerance LENGTH] [--top N]
 //
 // Reads the two patterns, searches, and prints the placements.
 import cli
 import io
 import system
 import ./holes { InvalidLine, Pattern }
-import ./plate { Plate }
+import ./plate { Plate, Tolerance }
 import ./report
 import ./search { Job }
 
 // Lists every way to lay a bracket on a plate so that two or more holes line up.
 // Each file has a line "X Y DIAMETER" for each hole.
 data Options {
-  bracket: cli.File,  // the holes of the part that's moved
-  plate: cli.File,    // the holes of the part that stays still, and may be drilled
+  bracket: cli.File,         // the holes of the part that's moved
+  plate: cli.File,           // the holes of the part that stays still, and may be drilled
+  tolerance: Tolerance = 0,  // how much the diameters of matching holes may differ
+  top: Count?,               // print only the best N placements
 }
 
-Options is cli.Cli { bracket as "BRACKET", plate as "PLATE" }
+type Count = Int where it >= 1, "must be 1 or more"
+
+Options is cli.Cli {
+  bracket as "BRACKET", plate as "PLATE", tolerance as "--tolerance LENGTH", top as "--top N"
+}
 
 // Each case holds the message for the user.
 type Failure = bad_input(Text) | write_failed(Text)
@@ -31,11 +37,13 @@ fn read_pattern(file: cli.File) -> Pattern {
 // Returns true if there's a placement.
 fn run(options: Options) -> Bool {
   bracket = read_pattern(options.bracket)
-  job = Job { bracket, plate: Plate.new(read_pattern(options.plate)), tolerance: 0 }
+  plate = Plate.new(read_pattern(options.plate))
+  job = Job { bracket, plate, tolerance: options.tolerance }
   fits = job.fits()
+  shown = fits.first_items(options.top else fits.size)
   io.with_stdout(add => {
-    add(report.heading(fits.size))
-    for at, fit in fits { add(report.entry(at + 1, fit, job.bracket.holes)) }
+    add(report.heading(fits.size, shown.size))
+    for at, fit in shown { add(report.entry(at + 1, fit, job.bracket.holes)) }
   }) catch e {
     fail Failure.write_failed("the output is incomplete: {e.text()}")
   }

@@ -37,6 +37,29 @@ test "finding nothing exits with 1" with scenarios {
   })
 }
 
+test "--top prints only the best, and still counts the rest" with scenarios {
+  with_tool(() => {
+    expect run_command("bracket plate --top 1")
+      == CommandResult { stdout: "The best 1 of 4 placements.\n{best}" }
+    expect run_command("bracket plate --top 99") == run_command("bracket plate")
+  })
+}
+
+test "--tolerance lets sizes differ by that much" with scenarios {
+  with_tool(() => {
+    expect run_command("bracket loose --tolerance 0.2").stdout.starts_with("2 placements.\n")
+    expect run_command("bracket loose --tolerance 0.199999").exit_code == 1
+  })
+}
+
+test "an option's value is checked" with scenarios {
+  with_tool(() => {
+    option = each("--top 0", "--top x", "--tolerance=-1", "--tolerance 0.0000001")
+    result = run_command("bracket plate {option}")
+    expect result.exit_code == 2 and result.stdout == ""
+  })
+}
+
 fn refusal(message: Str) -> CommandResult {
   CommandResult { exit_code: 2, stderr: "holematch: {message}\n" }
 }

@@ -4,7 +4,7 @@ import ./exact { Spot, Vector, floor }
 import ./holes { Diameter, Hole, Length, Pattern }
 
 // How much two diameters may differ and still be compatible.
-pub type Tolerance = Length where it >= 0
+pub type Tolerance = Length where it >= 0, "can't be negative"
 
 pub type Landing = lines_up(Hole) | needs_drilling | breaks_in
 

@@ -21,8 +21,10 @@ fn turn_text(placement: Placement) -> Text {
   "about {placement.degrees().to_fixed(3)} degrees ({ratios})"
 }
 
-pub fn heading(found: Int) -> Text {
-  if found == 0 { "No placements.\n" } else { "{found.with_noun("placement", "placements")}.\n" }
+pub fn heading(found: Int, shown: Int) -> Text {
+  if found == 0 { return "No placements.\n" }
+  total = found.with_noun("placement", "placements")
+  if shown == found { "{total}.\n" } else { "The best {shown.with_commas()} of {total}.\n" }
 }
 
 pub fn entry(number: Int, fit: Fit, bracket: [Hole]) -> Text {

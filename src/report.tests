@@ -8,9 +8,10 @@ fn entries(bracket_text: Str, plate: Str) -> List<Text> {
   job.fits().map(fit => entry(1, fit, bracket.holes))
 }
 
-expect heading(0) == "No placements.\n"
-expect heading(1) == "1 placement.\n"
-expect heading(1200) == "1,200 placements.\n"
+expect heading(0, 0) == "No placements.\n"
+expect heading(1, 1) == "1 placement.\n"
+expect heading(1200, 1200) == "1,200 placements.\n"
+expect heading(1200, 3) == "The best 3 of 1,200 placements.\n"
 
 test "a position between whole numbers is given exactly, and as a decimal" {
   expect entries("0 0 4\n50 0 5\n0 21 3.25", "100 100 4\n130 140 5")[0] == """
