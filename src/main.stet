@@ -43,7 +43,7 @@ fn run(options: Options) -> Bool {
   shown = fits.first_items(options.top else fits.size)
   io.with_stdout(add => {
     add(report.heading(fits.size, shown.size))
-    for at, fit in shown { add(report.entry(at + 1, fit, job.bracket.holes)) }
+    for at, fit in shown { add(report.entry(at + 1, fit, job)) }
   }) catch e {
     fail Failure.write_failed("the output is incomplete: {e.text()}")
   }

@@ -81,15 +81,17 @@ fn partners(moved: [Circle], over: Int, plate: [Circle], tolerance: Int) -> List
 
 fn small(number: Integer) -> Int { number.to_int() else panic("the test's numbers are small") }
 
-fn answer(fit: Fit) -> Answer {
+fn answer(fit: Fit, job: Job) -> Answer {
   (turn, shift) = (fit.placement.turn, fit.placement.shift)
   common = small(turn.x).gcd(small(turn.y))
   numbers = [turn.x, turn.y, shift.x, shift.y, fit.placement.denominator].map(n => small(n))
   expect numbers.all(number => number % common == 0)
+  landings = job.bracket.holes.map(hole => job.landing(fit.placement, hole))
+  expect fit.matches == landings.count(landing => landing is :lines_up(_))
   Answer {
     is_flipped: fit.placement.side == :flipped,
     numbers: numbers.map(number => number / common),
-    partners: fit.landings.map(landing => if landing is :lines_up(hole) {
+    partners: landings.map(landing => if landing is :lines_up(hole) {
       (hole.center.x, hole.center.y)
     } else {
       none
@@ -124,7 +126,7 @@ test "the search lists just what the model does, once each and best first" (seed
     tolerance: if is_tolerant { 0.2 } else { 0 },
   }
 
-  answers = job.fits().map(fit => answer(fit))
+  answers = job.fits().map(fit => answer(fit, job))
   expected = model(bracket, plate, if is_tolerant { 2 } else { 0 })
   expect Set.of(answers) == expected
   expect answers.size == expected.size

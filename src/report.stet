@@ -1,9 +1,9 @@
 // The text that tells the builder how to lay the bracket, and where to drill.
 import ./exact { Spot }
-import ./holes { Hole, Point }
+import ./holes { Point }
 import ./numbers { fraction, rounded }
 import ./placement { Placement }
-import ./search { Fit }
+import ./search { Fit, Job }
 
 fn point_text(point: Point) -> Text { "({point.x}, {point.y})" }
 
@@ -27,20 +27,19 @@ pub fn heading(found: Int, shown: Int) -> Text {
   if shown == found { "{total}.\n" } else { "The best {shown.with_commas()} of {total}.\n" }
 }
 
-pub fn entry(number: Int, fit: Fit, bracket: [Hole]) -> Text {
-  require fit.landings.size == bracket.size
-
+pub fn entry(number: Int, fit: Fit, job: Job) -> Text {
+  bracket = job.bracket.holes
   placement = fit.placement
   side = match placement.side {
     :face_up => "face up"
     :flipped => "flipped"
   }
 
-  var text = "\n{number}. {fit.matches()} of {bracket.size} holes line up\n"
+  var text = "\n{number}. {fit.matches} of {bracket.size} holes line up\n"
   text.add("  {side}, turned {turn_text(placement)}\n")
   text.add("  origin at {spot_text(placement.place(Point { x: 0, y: 0 }))}\n")
-  for at, hole in bracket {
-    outcome = match fit.landings[at] {
+  for hole in bracket {
+    outcome = match job.landing(placement, hole) {
       :lines_up(partner) => "lines up with {point_text(partner.center)}"
       :needs_drilling => {
         diameter = hole.diameter.text().without_trailing_zeros()

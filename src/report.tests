@@ -1,11 +1,10 @@
 import ./holes { Pattern }
 import ./plate { Plate }
-import ./search { Job }
 
 fn entries(bracket_text: Str, plate: Str) -> List<Text> {
   bracket = Pattern.parse(bracket_text)
   job = Job { bracket, plate: Plate.new(Pattern.parse(plate)), tolerance: 0 }
-  job.fits().map(fit => entry(1, fit, bracket.holes))
+  job.fits().map(fit => entry(1, fit, job))
 }
 
 expect heading(0, 0) == "No placements.\n"

@@ -8,10 +8,14 @@ import ./plate { Landing, Plate, Tolerance, are_compatible }
 
 pub data Job { bracket: Pattern, plate: Plate, tolerance: Tolerance }
 
-// A usable placement, and what each of the bracket's holes lands on, in the bracket's order.
-pub data Fit { placement: Placement, landings: List<Landing> }
+// A usable placement, and how many holes line up. There can be millions, so the landings aren't
+// kept, and are worked out again for the fits that are printed.
+pub data Fit { placement: Placement, matches: Int }
 
-pub fn Fit.matches(self) -> Int { @landings.count(landing => landing is :lines_up(_)) }
+// Returns what one of the bracket's holes lands on.
+pub fn Job.landing(self, placement: Placement, hole: Hole) -> Landing {
+  @plate.landing(placement.place(hole.center), hole.diameter, @tolerance)
+}
 
 // The positions of two of the bracket's holes in its list.
 data Pair { first: Size, second: Size } where first < second
@@ -38,17 +42,18 @@ fn Index.new(holes: [Hole]) -> Index {
 // Checks the placement against each of the bracket's holes. Every pair of a placement's matches
 // suggests it, so to list it once, this only accepts it from its first two.
 fn Job.check(self, take placement: Placement, pair: Pair) -> Fit? {
-  var landings = List<Landing>()
+  var matches = 0
   for at, hole in @bracket.holes {
-    landing = @plate.landing(placement.place(hole.center), hole.diameter, @tolerance)
+    landing = @landing(placement, hole)
     if landing is :breaks_in { return none }
 
+    is_match = landing is :lines_up(_)
     is_in_pair = at == pair.first or at == pair.second
-    if at <= pair.second and (landing is :lines_up(_)) != is_in_pair { return none }
-    landings.push(landing)
+    if at <= pair.second and is_match != is_in_pair { return none }
+    if is_match { matches += 1 }
   }
 
-  Fit { placement, landings }
+  Fit { placement, matches }
 }
 
 // Tries the pair's first hole on p and its second on q, which are the same distance apart.
@@ -86,6 +91,6 @@ pub fn Job.fits(self) -> List<Fit> {
   index = Index.new(@bracket.holes)
   var fits = List<Fit>()
   for p in @plate.holes { fits.append(@fits_from(index, p)) }
-  fits.sort_by(fit => (-fit.matches(), fit.placement.side == :flipped, fit.placement.degrees()))
+  fits.sort_by(fit => (-fit.matches, fit.placement.side == :flipped, fit.placement.degrees()))
   fits
 }

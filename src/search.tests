@@ -2,9 +2,7 @@ fn search(bracket: Str, plate: Str, tolerance: Tolerance = 0) -> List<Fit> {
   Job { bracket: Pattern.parse(bracket), plate: Plate.new(Pattern.parse(plate)), tolerance }.fits()
 }
 
-fn counts(bracket: Str, plate: Str) -> List<Int> {
-  search(bracket, plate).map(fit => fit.matches())
-}
+fn counts(bracket: Str, plate: Str) -> List<Int> { search(bracket, plate).map(fit => fit.matches) }
 
 const triangle = "0 0 2\n30 0 2\n0 40 2"
 
@@ -23,7 +21,7 @@ test "a full match is listed once, ahead of the partial ones" {
 
 test "a mirror image only matches in full when it's flipped" {
   best = search(triangle, "0 0 2\n-30 0 2\n0 40 2")[0]
-  expect best.matches() == 3 and best.placement.side == :flipped
+  expect best.matches == 3 and best.placement.side == :flipped
 }
 
 test "a square is listed for each of its eight ways round" {
