@@ -1,6 +1,7 @@
 // Finds the placements. Two matches fix a placement on each side, so it's enough to try every pair
 // of the bracket's holes on every pair of the plate's that's the same distance apart.
 import big { Integer }
+import parallel
 import ./exact { squared_distance }
 import ./holes { Hole, Pattern, Point }
 import ./placement { Placement, Side }
@@ -90,7 +91,7 @@ fn Job.fits_from(self, index: Index, p: Hole) -> List<Fit> {
 pub fn Job.fits(self) -> List<Fit> {
   index = Index.new(@bracket.holes)
   var fits = List<Fit>()
-  for p in @plate.holes { fits.append(@fits_from(index, p)) }
+  for found in take parallel.map(@plate.holes, p => @fits_from(index, p)) { fits.append(found) }
   fits.sort_by(fit => (-fit.matches, fit.placement.side == :flipped, fit.placement.degrees()))
   fits
 }
