@@ -5,7 +5,11 @@ import ./holes { Point }
 
 pub data Vector { x: Integer, y: Integer }
 
+pub spec fn Vector.is_at(self, x: Int, y: Int) -> Bool { @x.value() == x and @y.value() == y }
+
 pub fn Vector.to(point: Point) -> Vector {
+  claim result.is_at(point.x, point.y)
+
   Vector { x: Integer.from_int(point.x), y: Integer.from_int(point.y) }
 }
 
@@ -30,7 +34,13 @@ pub fn Vector.times(self, other: Vector) -> Vector {
   Vector { x: @x.mul(other.x).sub(@y.mul(other.y)), y: @x.mul(other.y).add(@y.mul(other.x)) }
 }
 
+pub spec fn square(n: Int) -> Int { n * n }
+
+pub spec fn distance_squared(a: Point, b: Point) -> Int { square(a.x - b.x) + square(a.y - b.y) }
+
 pub fn squared_distance(a: Point, b: Point) -> Integer {
+  claim result.value() == distance_squared(a, b)
+
   step = Vector.to(b).sub(Vector.to(a))
   step.dot(step)
 }
@@ -38,8 +48,24 @@ pub fn squared_distance(a: Point, b: Point) -> Integer {
 // A point whose coordinates are fractions, which need not be in lowest terms.
 pub data Spot { numerator: Vector, denominator: Integer } where denominator.sign() > 0
 
+// A spot as the claims see it: the point (x / over, y / over).
+pub spec data Position { x: Int, y: Int, over: Int }
+
+pub spec fn Spot.position(self) -> Position {
+  Position { x: @numerator.x.value(), y: @numerator.y.value(), over: @denominator.value() }
+}
+
+pub spec fn Position.is_on(self, point: Point) -> Bool {
+  @x == point.x * @over and @y == point.y * @over
+}
+
 pub fn Spot.is_at(self, point: Point) -> Bool {
-  @numerator == Vector.to(point).scaled(@denominator)
+  claim result == @position().is_on(point)
+
+  target = Vector.to(point).scaled(@denominator)
+  proof @numerator.x.equals_by_value(target.x)
+  proof @numerator.y.equals_by_value(target.y)
+  @numerator == target
 }
 
 // Rounds a coordinate down. Returns none if the result doesn't fit.

@@ -1,7 +1,9 @@
 // A way to lay the bracket down: flip it or not, turn it about its origin, and then shift it.
 import big { Integer }
-import ./exact { Spot, Vector, squared_distance }
+import ./exact { Position, Spot, Vector, distance_squared, square, squared_distance }
 import ./holes { Point }
+
+part proofs/placement
 
 // A flipped bracket is turned over from left to right, so x becomes -x.
 pub type Side = face_up | flipped
@@ -12,6 +14,25 @@ pub type Placement {
   pub readonly turn: Vector,
   pub readonly shift: Vector,
   pub readonly denominator: Integer,
+}
+  claim @denominator.value() > 0
+  claim square(@turn.x.value()) + square(@turn.y.value()) == square(@denominator.value())
+
+// Where a point of the bracket lands, by the textbook formula.
+pub spec fn Placement.image(self, point: Point) -> Position {
+  (cos, sin) = (@turn.x.value(), @turn.y.value())
+  x = if @side == :flipped { -point.x } else { point.x }
+  Position {
+    x: cos * x - sin * point.y + @shift.x.value(),
+    y: sin * x + cos * point.y + @shift.y.value(),
+    over: @denominator.value(),
+  }
+}
+
+// A placement never stretches or skews the bracket.
+pub proof fn Placement.keeps_distances(self, a: Point, b: Point) {
+  claim square(@image(a).x - @image(b).x) + square(@image(a).y - @image(b).y)
+    == distance_squared(a, b) * square(@denominator.value())
 }
 
 fn Side.apply(self, point: Point) -> Vector {
@@ -25,6 +46,7 @@ fn Side.apply(self, point: Point) -> Vector {
 // Returns the placement on this side that takes a to p, and b to q.
 pub fn Placement.joining(side: Side, a: Point, b: Point, p: Point, q: Point) -> Placement {
   require a != b, squared_distance(a, b) == squared_distance(p, q)
+  claim result.side == side and result.image(a).is_on(p) and result.image(b).is_on(q)
 
   // The two steps have one length, so their dot and cross products, over its square, are the
   // cosine and the sine of the angle between them. No square root is needed.
@@ -34,11 +56,28 @@ pub fn Placement.joining(side: Side, a: Point, b: Point, p: Point, q: Point) -> 
   turn = Vector { x: from.dot(onto), y: from.cross(onto) }
   denominator = from.dot(from)
   shift = Vector.to(p).scaled(denominator).sub(turn.times(start))
-  Placement { side, turn, shift, denominator }
+
+  spec ux = from.x.value()
+  spec uy = from.y.value()
+  spec vx = onto.x.value()
+  spec vy = onto.y.value()
+  prove ux == if side == :flipped { a.x - b.x } else { b.x - a.x }
+  prove uy == b.y - a.y and vx == q.x - p.x and vy == q.y - p.y
+  prove ux * ux + uy * uy == distance_squared(a, b)
+  prove vx * vx + vy * vy == distance_squared(p, q)
+  proof dot_and_cross_make_a_turn(ux, uy, vx, vy)
+  proof a_step_has_length(ux, uy)
+  prove turn.is_at(ux * vx + uy * vy, ux * vy - uy * vx)
+  prove denominator.value() == ux * ux + uy * uy
+  placement = Placement { side, turn, shift, denominator }
+  proof the_step_follows(placement, a, b, p, q)
+  placement
 }
 
 // Returns where a point of the bracket lands on the plate.
 pub fn Placement.place(self, point: Point) -> Spot {
+  claim result.position() == @image(point)
+
   Spot { numerator: @turn.times(@side.apply(point)).add(@shift), denominator: @denominator }
 }
 
