@@ -25,7 +25,11 @@ pub fn Vector.scaled(self, factor: Integer) -> Vector {
   Vector { x: @x.mul(factor), y: @y.mul(factor) }
 }
 
-pub fn Vector.dot(self, other: Vector) -> Integer { @x.mul(other.x).add(@y.mul(other.y)) }
+pub fn Vector.dot(self, other: Vector) -> Integer {
+  claim result.value() == @x.value() * other.x.value() + @y.value() * other.y.value()
+
+  @x.mul(other.x).add(@y.mul(other.y))
+}
 
 pub fn Vector.cross(self, other: Vector) -> Integer { @x.mul(other.y).sub(@y.mul(other.x)) }
 
@@ -34,7 +38,16 @@ pub fn Vector.times(self, other: Vector) -> Vector {
   Vector { x: @x.mul(other.x).sub(@y.mul(other.y)), y: @x.mul(other.y).add(@y.mul(other.x)) }
 }
 
-pub spec fn square(n: Int) -> Int { n * n }
+pub spec fn square(n: Int) -> Int {
+  opaque
+  n * n
+}
+
+pub fn Vector.is_no_longer_than(self, length: Integer) -> Bool {
+  claim result == (square(@x.value()) + square(@y.value()) <= square(length.value()))
+
+  @dot(self).compare(length.mul(length)) <= 0
+}
 
 pub spec fn distance_squared(a: Point, b: Point) -> Int { square(a.x - b.x) + square(a.y - b.y) }
 
@@ -68,10 +81,15 @@ pub fn Spot.is_at(self, point: Point) -> Bool {
   @numerator == target
 }
 
-// Rounds a coordinate down. Returns none if the result doesn't fit.
-pub fn floor(numerator: Integer, denominator: Integer) -> i128? {
+pub spec fn is_floor(whole: Int, numerator: Int, over: Int) -> Bool {
+  whole * over <= numerator < (whole + 1) * over
+}
+
+// Rounds a coordinate down. An i128 holds any position that a placement can reach from 64 bits.
+pub fn floor(numerator: Integer, denominator: Integer) -> i128 {
   require denominator.sign() > 0
+  claim is_floor(result, numerator.value(), denominator.value())
 
   division = numerator.div_rem_floor(denominator) else panic("the denominator is positive")
-  division.quotient.to_i128()
+  division.quotient.to_i128() else panic("a placed point is within 2^66 of the origin")
 }
