@@ -5,7 +5,9 @@ import parallel
 import ./exact { squared_distance }
 import ./holes { Hole, Pattern, Point }
 import ./placement { Placement, Side }
-import ./plate { Landing, Plate, Tolerance, are_compatible }
+import ./plate { Landing, Plate, Tolerance, are_compatible, is_match, meets }
+
+part proofs/search
 
 pub data Job { bracket: Pattern, plate: Plate, tolerance: Tolerance }
 
@@ -13,8 +15,40 @@ pub data Job { bracket: Pattern, plate: Plate, tolerance: Tolerance }
 // kept, and are worked out again for the fits that are printed.
 pub data Fit { placement: Placement, matches: Int }
 
+pub spec fn Job.lines_up(self, placement: Placement, hole: Hole) -> Bool {
+  opaque
+  any other in @plate.holes {
+    is_match(placement.image(hole.center), hole.diameter, @tolerance, other)
+  }
+}
+
+pub spec fn Job.is_clear(self, placement: Placement, hole: Hole) -> Bool {
+  opaque
+  every other in @plate.holes {
+    not meets(placement.image(hole.center), hole.diameter, other)
+  }
+}
+
+pub spec fn Job.match_count(self, placement: Placement) -> Int {
+  @bracket.holes.count(hole => @lines_up(placement, hole))
+}
+
+// The spec's rule for listing a placement.
+pub spec fn Job.is_usable(self, placement: Placement) -> Bool {
+  opaque
+  @match_count(placement) >= 2
+    and every hole in @bracket.holes { @lines_up(placement, hole) or @is_clear(placement, hole) }
+}
+
+pub spec fn Job.is_right(self, fit: Fit) -> Bool {
+  @is_usable(fit.placement) and fit.matches == @match_count(fit.placement)
+}
+
 // Returns what one of the bracket's holes lands on.
 pub fn Job.landing(self, placement: Placement, hole: Hole) -> Landing {
+  claim (result is :lines_up(_)) == @lines_up(placement, hole)
+  claim (result is :needs_drilling) == @is_clear(placement, hole)
+
   @plate.landing(placement.place(hole.center), hole.diameter, @tolerance)
 }
 
@@ -43,22 +77,38 @@ fn Index.new(holes: [Hole]) -> Index {
 // Checks the placement against each of the bracket's holes. Every pair of a placement's matches
 // suggests it, so to list it once, this only accepts it from its first two.
 fn Job.check(self, take placement: Placement, pair: Pair) -> Fit? {
+  require pair.second < @bracket.holes.size
+  claim (result is not none) == (@is_usable(old placement) and @leads(old placement, pair))
+  claim if result is some(fit) { fit.placement == old placement and @is_right(fit) }
+
   var matches = 0
   for at, hole in @bracket.holes {
+    invariant matches == @bracket.holes[..at].count(seen => @lines_up(placement, seen))
+    invariant every seen in @bracket.holes[..at] {
+      @lines_up(placement, seen) or @is_clear(placement, seen)
+    }
+
+    invariant every i in 0..min(at, pair.second + 1) {
+      @lines_up(placement, @bracket.holes[i]) == (i == pair.first or i == pair.second)
+    }
+
     landing = @landing(placement, hole)
     if landing is :breaks_in { return none }
 
-    is_match = landing is :lines_up(_)
+    lines_up = landing is :lines_up(_)
     is_in_pair = at == pair.first or at == pair.second
-    if at <= pair.second and is_match != is_in_pair { return none }
-    if is_match { matches += 1 }
+    if at <= pair.second and lines_up != is_in_pair { return none }
+    if lines_up { matches += 1 }
   }
 
+  proof @a_leading_pair_is_two_matches(placement, pair)
   Fit { placement, matches }
 }
 
 // Tries the pair's first hole on p and its second on q, which are the same distance apart.
 fn Job.try_pair(self, side: Side, pair: Pair, p: Hole, q: Hole) -> Fit? {
+  claim if result is some(fit) { @is_right(fit) }
+
   (a, b) = (@bracket.holes[pair.first], @bracket.holes[pair.second])
   if not are_compatible(a.diameter, p.diameter, @tolerance) { return none }
   if not are_compatible(b.diameter, q.diameter, @tolerance) { return none }
@@ -67,6 +117,8 @@ fn Job.try_pair(self, side: Side, pair: Pair, p: Hole, q: Hole) -> Fit? {
 
 // Returns the fits whose first two matches are on p and q.
 fn Job.fits_on(self, index: Index, p: Hole, q: Hole) -> List<Fit> {
+  claim every fit in result { @is_right(fit) }
+
   var fits = List<Fit>()
   pairs = index.pairs.get(squared_distance(p.center, q.center)) else return fits
   for pair in pairs {
@@ -79,6 +131,8 @@ fn Job.fits_on(self, index: Index, p: Hole, q: Hole) -> List<Fit> {
 
 // Returns the fits whose first match is on p.
 fn Job.fits_from(self, index: Index, p: Hole) -> List<Fit> {
+  claim every fit in result { @is_right(fit) }
+
   var fits = List<Fit>()
   for q in @plate.strip(p.center.x, index.span) {
     if (i128(q.center.y) - p.center.y).abs() <= index.span { fits.append(@fits_on(index, p, q)) }
@@ -89,9 +143,15 @@ fn Job.fits_from(self, index: Index, p: Hole) -> List<Fit> {
 
 // Returns every fit with two or more matches, most first. Ties go face up first, and then by angle.
 pub fn Job.fits(self) -> List<Fit> {
+  claim every fit in result { @is_right(fit) }
+  claim every i in 1..result.size { result[i - 1].matches >= result[i].matches }
+
   index = Index.new(@bracket.holes)
   var fits = List<Fit>()
   for found in take parallel.map(@plate.holes, p => @fits_from(index, p)) { fits.append(found) }
-  fits.sort_by(fit => (-fit.matches, fit.placement.side == :flipped, fit.placement.degrees()))
+
+  // The second sort is stable, so the first one breaks its ties.
+  fits.sort_by(fit => (fit.placement.side == :flipped, fit.placement.degrees()))
+  fits.sort_by_int(fit => -fit.matches)
   fits
 }
