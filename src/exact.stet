@@ -72,6 +72,10 @@ pub spec fn Position.is_on(self, point: Point) -> Bool {
   @x == point.x * @over and @y == point.y * @over
 }
 
+pub spec fn Position.is_same_as(self, other: Position) -> Bool {
+  @x * other.over == other.x * @over and @y * other.over == other.y * @over
+}
+
 pub fn Spot.is_at(self, point: Point) -> Bool {
   claim result == @position().is_on(point)
 

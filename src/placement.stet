@@ -29,6 +29,17 @@ pub spec fn Placement.image(self, point: Point) -> Position {
   }
 }
 
+// Placements are the same if their sides are, and their turns and shifts are equal as fractions.
+pub spec fn Placement.is_same_as(self, other: Placement) -> Bool {
+  opaque
+  (over, other_over) = (@denominator.value(), other.denominator.value())
+  @side == other.side
+    and @turn.x.value() * other_over == other.turn.x.value() * over
+    and @turn.y.value() * other_over == other.turn.y.value() * over
+    and @shift.x.value() * other_over == other.shift.x.value() * over
+    and @shift.y.value() * other_over == other.shift.y.value() * over
+}
+
 // A placement never stretches or skews the bracket.
 pub proof fn Placement.keeps_distances(self, a: Point, b: Point) {
   claim square(@image(a).x - @image(b).x) + square(@image(a).y - @image(b).y)
