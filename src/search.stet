@@ -2,10 +2,10 @@
 // of the bracket's holes on every pair of the plate's that's the same distance apart.
 import big { Integer }
 import parallel
-import ./exact { squared_distance }
-import ./holes { Hole, Pattern, Point }
+import ./exact { distance_squared, square, squared_distance }
+import ./holes { Hole, Pattern, Point, has_distinct_centers }
 import ./placement { Placement, Side }
-import ./plate { Landing, Plate, Tolerance, are_compatible, is_match, meets }
+import ./plate { Landing, Plate, Tolerance, are_compatible, is_match, judged_alike, meets }
 
 part proofs/search
 
@@ -44,6 +44,10 @@ pub spec fn Job.is_right(self, fit: Fit) -> Bool {
   @is_usable(fit.placement) and fit.matches == @match_count(fit.placement)
 }
 
+pub spec fn times_listed(fits: [Fit], placement: Placement) -> Int {
+  fits.count(fit => fit.placement.is_same_as(placement))
+}
+
 // Returns what one of the bracket's holes lands on.
 pub fn Job.landing(self, placement: Placement, hole: Hole) -> Landing {
   claim (result is :lines_up(_)) == @lines_up(placement, hole)
@@ -62,11 +66,22 @@ data Index { pairs: Map<Integer, List<Pair>>, span: i128 }
 fn grid_distance(a: Point, b: Point) -> i128 { (i128(a.x) - b.x).abs() + (i128(a.y) - b.y).abs() }
 
 fn Index.new(holes: [Hole]) -> Index {
+  claim result.covers(holes)
+
   var pairs = Map<Integer, List<Pair>>(), span: i128 = 0
   for second in 0..holes.size {
+    invariant is_indexed_up_to(pairs, span, holes, 0, second)
+
     for first in 0..second {
+      invariant is_indexed_up_to(pairs, span, holes, first, second)
+
       (a, b) = (holes[first].center, holes[second].center)
-      pairs.get_or_insert(squared_distance(a, b), []).push(Pair { first, second })
+      distance = squared_distance(a, b)
+      prove every key: Integer { (key == distance) == (key.value() == distance.value()) } by {
+        key.equals_by_value(distance)
+      }
+
+      pairs.get_or_insert(distance, []).push(Pair { first, second })
       span = max(span, grid_distance(a, b))
     }
   }
@@ -108,20 +123,55 @@ fn Job.check(self, take placement: Placement, pair: Pair) -> Fit? {
 // Tries the pair's first hole on p and its second on q, which are the same distance apart.
 fn Job.try_pair(self, side: Side, pair: Pair, p: Hole, q: Hole) -> Fit? {
   claim if result is some(fit) { @is_right(fit) }
+  claim every wanted: Placement {
+    (result is some(fit) and fit.placement.is_same_as(wanted))
+      == (wanted.side == side and @comes_from(wanted, pair, p, q))
+  }
 
   (a, b) = (@bracket.holes[pair.first], @bracket.holes[pair.second])
   if not are_compatible(a.diameter, p.diameter, @tolerance) { return none }
   if not are_compatible(b.diameter, q.diameter, @tolerance) { return none }
-  @check(Placement.joining(side, a.center, b.center, p.center, q.center), pair)
+  suggested = Placement.joining(side, a.center, b.center, p.center, q.center)
+  prove every wanted: Placement {
+    (suggested.is_same_as(wanted) and @is_usable(suggested) and @leads(suggested, pair))
+      == (wanted.side == side and @comes_from(wanted, pair, p, q))
+  } by {
+    @suggestion_stands_for(suggested, wanted, pair, p, q)
+  }
+
+  @check(suggested, pair)
 }
 
 // Returns the fits whose first two matches are on p and q.
 fn Job.fits_on(self, index: Index, p: Hole, q: Hole) -> List<Fit> {
+  proved require index.covers(@bracket.holes)
   claim every fit in result { @is_right(fit) }
+  claim every wanted: Placement {
+    times_listed(result, wanted)
+      == if @starts_on(wanted, p) and @goes_on_to(wanted, q) { 1 } else { 0 }
+  }
 
   var fits = List<Fit>()
-  pairs = index.pairs.get(squared_distance(p.center, q.center)) else return fits
-  for pair in pairs {
+  distance = squared_distance(p.center, q.center)
+  prove every wanted: Placement {
+    if @starts_on(wanted, p) and @goes_on_to(wanted, q) {
+      times_indexed(index.pairs, distance, @first_match(wanted), @second_match(wanted)) == 1
+    }
+  } by {
+    @is_offered(index, wanted, p, q)
+  }
+
+  pairs = index.pairs.get(distance) else return fits
+  for at, pair in pairs {
+    invariant every wanted: Placement {
+      times_listed(fits, wanted)
+        == if @starts_on(wanted, p) and @goes_on_to(wanted, q) {
+          pairs[..at].count(seen => seen.is_at(@first_match(wanted), @second_match(wanted)))
+        } else {
+          0
+        }
+    }
+
     if @try_pair(:face_up, pair, p, q) is some(fit) { fits.push(fit) }
     if @try_pair(:flipped, pair, p, q) is some(fit) { fits.push(fit) }
   }
@@ -131,10 +181,38 @@ fn Job.fits_on(self, index: Index, p: Hole, q: Hole) -> List<Fit> {
 
 // Returns the fits whose first match is on p.
 fn Job.fits_from(self, index: Index, p: Hole) -> List<Fit> {
+  proved require index.covers(@bracket.holes)
   claim every fit in result { @is_right(fit) }
+  claim every wanted: Placement {
+    times_listed(result, wanted) == if @starts_on(wanted, p) { 1 } else { 0 }
+  }
 
   var fits = List<Fit>()
-  for q in @plate.strip(p.center.x, index.span) {
+  nearby = @plate.strip(p.center.x, index.span)
+  prove every wanted: Placement {
+    if @starts_on(wanted, p) { nearby.count(q => @goes_on_to(wanted, q)) == 1 }
+  } by {
+    @goes_on_to_one_hole(index, wanted, p, nearby)
+  }
+
+  for at, q in nearby {
+    invariant every wanted: Placement {
+      times_listed(fits, wanted)
+        == if @starts_on(wanted, p) {
+          nearby[..at].count(seen => @goes_on_to(wanted, seen))
+        } else {
+          0
+        }
+    }
+
+    prove every wanted: Placement {
+      if @starts_on(wanted, p) and @goes_on_to(wanted, q) {
+        -index.span <= p.center.y - q.center.y <= index.span
+      }
+    } by {
+      @is_offered(index, wanted, p, q)
+    }
+
     if (i128(q.center.y) - p.center.y).abs() <= index.span { fits.append(@fits_on(index, p, q)) }
   }
 
@@ -144,11 +222,27 @@ fn Job.fits_from(self, index: Index, p: Hole) -> List<Fit> {
 // Returns every fit with two or more matches, most first. Ties go face up first, and then by angle.
 pub fn Job.fits(self) -> List<Fit> {
   claim every fit in result { @is_right(fit) }
+  claim every wanted: Placement {
+    times_listed(result, wanted) == if @is_usable(wanted) { 1 } else { 0 }
+  }
+
   claim every i in 1..result.size { result[i - 1].matches >= result[i].matches }
 
   index = Index.new(@bracket.holes)
   var fits = List<Fit>()
-  for found in take parallel.map(@plate.holes, p => @fits_from(index, p)) { fits.append(found) }
+  for at, found in take parallel.map(@plate.holes, p => @fits_from(index, p)) {
+    invariant every wanted: Placement {
+      times_listed(fits, wanted) == @plate.holes[..at].count(p => @starts_on(wanted, p))
+    }
+
+    fits.append(found)
+  }
+
+  prove every wanted: Placement {
+    times_listed(fits, wanted) == if @is_usable(wanted) { 1 } else { 0 }
+  } by {
+    @starts_on_one_hole(wanted)
+  }
 
   // The second sort is stable, so the first one breaks its ties.
   fits.sort_by(fit => (fit.placement.side == :flipped, fit.placement.degrees()))

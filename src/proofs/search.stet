@@ -16,3 +16,247 @@ proof fn Job.a_leading_pair_is_two_matches(self, placement: Placement, pair: Pai
   prove holes[..pair.second].count(hole => @lines_up(placement, hole)) >= 1
   prove holes[pair.second..].count(hole => @lines_up(placement, hole)) >= 1
 }
+
+// The positions of the first two holes that line up. They mean nothing if fewer than two do.
+spec fn Job.first_match(self, placement: Placement) -> Int {
+  @bracket.holes.find_where(hole => @lines_up(placement, hole)) else 0
+}
+
+spec fn Job.second_match(self, placement: Placement) -> Int {
+  after = min(@first_match(placement) + 1, @bracket.holes.size)
+  after + (@bracket.holes[after..].find_where(hole => @lines_up(placement, hole)) else 0)
+}
+
+spec fn Pair.is_at(self, first: Int, second: Int) -> Bool { @first == first and @second == second }
+
+proof fn Job.first_two_matches(self, placement: Placement) {
+  spec first = @first_match(placement)
+  spec second = @second_match(placement)
+
+  require @is_usable(placement)
+
+  claim 0 <= first < second < @bracket.holes.size
+  claim every at in 0..=second {
+    @lines_up(placement, @bracket.holes[at]) == (at == first or at == second)
+  }
+
+  holes = @bracket.holes
+  prove first < holes.size and @lines_up(placement, holes[first])
+  prove holes[..first].count(hole => @lines_up(placement, hole)) == 0
+  prove holes[..first + 1].count(hole => @lines_up(placement, hole)) == 1
+  prove holes[first + 1..].count(hole => @lines_up(placement, hole)) >= 1
+  prove every at in first + 1..second { holes[first + 1..][at - first - 1] == holes[at] }
+}
+
+// The bracket's hole at this position lines up with that one of the plate's.
+spec fn Job.joins(self, placement: Placement, at: Int, other: Hole) -> Bool {
+  0 <= at < @bracket.holes.size
+    and is_match(
+      placement.image(@bracket.holes[at].center),
+      @bracket.holes[at].diameter,
+      @tolerance,
+      other,
+    )
+}
+
+spec fn Job.starts_on(self, placement: Placement, p: Hole) -> Bool {
+  opaque
+  @is_usable(placement) and @joins(placement, @first_match(placement), p)
+}
+
+spec fn Job.goes_on_to(self, placement: Placement, q: Hole) -> Bool {
+  opaque
+  @joins(placement, @second_match(placement), q)
+}
+
+// Trying this pair on p and q is the one step of the search that should find the placement.
+spec fn Job.comes_from(self, placement: Placement, pair: Pair, p: Hole, q: Hole) -> Bool {
+  @starts_on(placement, p)
+    and @goes_on_to(placement, q)
+    and pair.is_at(@first_match(placement), @second_match(placement))
+}
+
+proof fn Job.hole_fares_alike(self, one: Placement, other: Placement, hole: Hole) {
+  require one.is_same_as(other)
+  claim @lines_up(one, hole) == @lines_up(other, hole)
+  claim @is_clear(one, hole) == @is_clear(other, hole)
+
+  one.lands_alike(other, hole.center)
+  (a, b) = (one.image(hole.center), other.image(hole.center))
+  prove every target in @plate.holes {
+    a.is_on(target.center) == b.is_on(target.center)
+      and meets(a, hole.diameter, target) == meets(b, hole.diameter, target)
+  } by {
+    judged_alike(a, b, hole.diameter, target)
+  }
+}
+
+proof fn Job.fares_alike(self, one: Placement, other: Placement, pair: Pair) {
+  require one.is_same_as(other)
+  claim @is_usable(one) == @is_usable(other)
+  claim @leads(one, pair) == @leads(other, pair)
+
+  prove every hole in @bracket.holes {
+    @lines_up(one, hole) == @lines_up(other, hole)
+      and @is_clear(one, hole) == @is_clear(other, hole)
+  } by {
+    @hole_fares_alike(one, other, hole)
+  }
+
+  prove @match_count(one) == @match_count(other)
+}
+
+// The placement that a pair suggests passes the check, and is the wanted one, just when the wanted
+// one comes from that pair.
+proof fn Job.suggestion_stands_for(
+  self,
+  suggested: Placement,
+  wanted: Placement,
+  pair: Pair,
+  p: Hole,
+  q: Hole,
+) {
+  require @joins(suggested, pair.first, p), @joins(suggested, pair.second, q)
+  claim (suggested.is_same_as(wanted) and @is_usable(suggested) and @leads(suggested, pair))
+    == (wanted.side == suggested.side and @comes_from(wanted, pair, p, q))
+
+  (a, b) = (@bracket.holes[pair.first], @bracket.holes[pair.second])
+  if @is_usable(wanted) { @first_two_matches(wanted) }
+  if wanted.side == suggested.side and @comes_from(wanted, pair, p, q) {
+    suggested.is_fixed_by(wanted, a.center, b.center, p.center, q.center)
+    @fares_alike(suggested, wanted, pair)
+  } else if suggested.is_same_as(wanted) and @is_usable(suggested) and @leads(suggested, pair) {
+    @fares_alike(suggested, wanted, pair)
+    suggested.lands_alike(wanted, a.center)
+    suggested.lands_alike(wanted, b.center)
+    judged_alike(suggested.image(a.center), wanted.image(a.center), a.diameter, p)
+    judged_alike(suggested.image(b.center), wanted.image(b.center), b.diameter, q)
+    prove @lines_up(wanted, a) and @lines_up(wanted, b)
+    prove @lines_up(wanted, @bracket.holes[@first_match(wanted)])
+    prove @lines_up(wanted, @bracket.holes[@second_match(wanted)])
+    prove pair.is_at(@first_match(wanted), @second_match(wanted))
+  }
+}
+
+// How many times the index has this pair under this key.
+spec fn times_indexed(
+  pairs: Map<Integer, List<Pair>>,
+  key: Integer,
+  first: Int,
+  second: Int,
+) -> Int {
+  if pairs.get(key) is some(list) { list.count(pair => pair.is_at(first, second)) } else { 0 }
+}
+
+spec fn steps_apart(a: Point, b: Point) -> Int {
+  max(a.x - b.x, b.x - a.x) + max(a.y - b.y, b.y - a.y)
+}
+
+// The index has just the pairs that come before this one.
+spec fn is_indexed_up_to(
+  pairs: Map<Integer, List<Pair>>,
+  span: Int,
+  holes: [Hole],
+  first: Int,
+  second: Int,
+) -> Bool {
+  every j in 0..holes.size {
+    every i in 0..j {
+      is_done = j < second or (j == second and i < first)
+      (not is_done or steps_apart(holes[i].center, holes[j].center) <= span)
+        and every key: Integer {
+          is_its_key = key.value() == distance_squared(holes[i].center, holes[j].center)
+          times_indexed(pairs, key, i, j) == if is_done and is_its_key { 1 } else { 0 }
+        }
+    }
+  }
+}
+
+spec fn Index.covers(self, holes: [Hole]) -> Bool {
+  opaque
+  every second in 0..holes.size {
+    every first in 0..second {
+      steps_apart(holes[first].center, holes[second].center) <= @span and every key: Integer {
+        if key.value() == distance_squared(holes[first].center, holes[second].center) {
+          times_indexed(@pairs, key, first, second) == 1
+        }
+      }
+    }
+  }
+}
+
+proof fn axis_within_steps(x: Int, y: Int, across: Int, up: Int) {
+  require across >= 0, up >= 0, square(x) + square(y) == square(across) + square(up)
+  claim -(across + up) <= x <= across + up
+
+  mul_nonnegative(across, up)
+  prove x * x <= (across + up) * (across + up)
+}
+
+// The index offers the wanted placement's first two matches, once, for the holes that they're on.
+proof fn Job.is_offered(self, index: Index, wanted: Placement, p: Hole, q: Hole) {
+  require index.covers(@bracket.holes), @starts_on(wanted, p), @goes_on_to(wanted, q)
+  claim -index.span <= p.center.x - q.center.x <= index.span
+  claim -index.span <= p.center.y - q.center.y <= index.span
+  claim every key: Integer {
+    if key.value() == distance_squared(p.center, q.center) {
+      times_indexed(index.pairs, key, @first_match(wanted), @second_match(wanted)) == 1
+    }
+  }
+
+  @first_two_matches(wanted)
+  (a, b) =
+    (@bracket.holes[@first_match(wanted)].center, @bracket.holes[@second_match(wanted)].center)
+  wanted.joins_equal_distances(a, b, p.center, q.center)
+  (across, up) = (max(a.x - b.x, b.x - a.x), max(a.y - b.y, b.y - a.y))
+  prove square(across) == square(a.x - b.x) and square(up) == square(a.y - b.y)
+  axis_within_steps(p.center.x - q.center.x, p.center.y - q.center.y, across, up)
+  axis_within_steps(p.center.y - q.center.y, p.center.x - q.center.x, across, up)
+  prove steps_apart(a, b) <= index.span
+}
+
+// A hole of the bracket lines up with at most one hole in a list that has no center twice.
+proof fn Job.joins_at_most_one(self, placement: Placement, at: Int, holes: [Hole]) {
+  require has_distinct_centers(holes)
+  claim holes.count(hole => @joins(placement, at, hole)) <= 1
+
+  if holes.last() is some(last) {
+    before = holes[..holes.size - 1]
+    @joins_at_most_one(placement, at, before)
+    prove every hole in before { hole.center != last.center }
+    prove every hole in before {
+      not (@joins(placement, at, hole) and @joins(placement, at, last))
+    }
+  }
+}
+
+proof fn Job.starts_on_one_hole(self, wanted: Placement) {
+  claim @plate.holes.count(p => @starts_on(wanted, p)) == if @is_usable(wanted) { 1 } else { 0 }
+
+  if @is_usable(wanted) {
+    @first_two_matches(wanted)
+    prove @lines_up(wanted, @bracket.holes[@first_match(wanted)])
+    prove any p in @plate.holes { @joins(wanted, @first_match(wanted), p) }
+    @joins_at_most_one(wanted, @first_match(wanted), @plate.holes)
+  }
+}
+
+proof fn Job.goes_on_to_one_hole(self, index: Index, wanted: Placement, p: Hole, nearby: [Hole]) {
+  require index.covers(@bracket.holes), @starts_on(wanted, p), has_distinct_centers(nearby)
+  require every q in @plate.holes {
+    if p.center.x - index.span <= q.center.x <= p.center.x + index.span { nearby.has(q) }
+  }
+
+  claim nearby.count(q => @goes_on_to(wanted, q)) == 1
+
+  @first_two_matches(wanted)
+  prove @lines_up(wanted, @bracket.holes[@second_match(wanted)])
+  prove any q in @plate.holes { @goes_on_to(wanted, q) }
+  prove every q in @plate.holes {
+    if @goes_on_to(wanted, q) { nearby.has(q) }
+  } by {
+    @is_offered(index, wanted, p, q)
+  }
+
+  @joins_at_most_one(wanted, @second_match(wanted), nearby)
+}
