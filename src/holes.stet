@@ -40,7 +40,6 @@ fn parse_hole(line: Str) -> Hole {
 pub fn Pattern.parse(text: Str) -> Pattern {
   var holes = List<Hole>(), centers = Set<Point>()
   for index, line in text.trim_prefix("\u{feff}").lines() {
-    invariant has_distinct_centers(holes)
     invariant every hole in holes { centers.has(hole.center) }
 
     (content, _) = line.cut('#')

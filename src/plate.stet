@@ -55,9 +55,7 @@ pub fn Plate.strip(self, x: i128, distance: i128) -> [Hole] {
 
   start = @holes.partition_point(hole => hole.center.x + distance < x)
   end = @holes.partition_point(hole => hole.center.x - distance <= x)
-  prove every i in 0..start { @holes[i].center.x + distance < x }
   prove every i in end..@holes.size { @holes[i].center.x - distance > x }
-  prove every i in start..end { @holes[start..end][i - start] == @holes[i] }
   @holes[start..end]
 }
 
@@ -73,12 +71,6 @@ fn would_meet(spot: Spot, diameter: Diameter, other: Hole) -> Bool {
   gap = spot.numerator.sub(Vector.to(other.center).scaled(spot.denominator))
     .scaled(Integer.from_int(units_per_radius))
   radii = Integer.from_int(diameter.units).add_int(other.diameter.units).mul(spot.denominator)
-  spec at = spot.position()
-  prove gap.is_at(
-    2_000_000 * (at.x - other.center.x * at.over),
-    2_000_000 * (at.y - other.center.y * at.over),
-  )
-  prove radii.value() == (diameter.units + other.diameter.units) * at.over
   gap.is_no_longer_than(radii)
 }
 

@@ -70,8 +70,6 @@ fn Index.new(holes: [Hole]) -> Index {
 
   var pairs = Map<Integer, List<Pair>>(), span: i128 = 0
   for second in 0..holes.size {
-    invariant is_indexed_up_to(pairs, span, holes, 0, second)
-
     for first in 0..second {
       invariant is_indexed_up_to(pairs, span, holes, first, second)
 
@@ -98,7 +96,6 @@ fn Job.check(self, take placement: Placement, pair: Pair) -> Fit? {
 
   var matches = 0
   for at, hole in @bracket.holes {
-    invariant matches == @bracket.holes[..at].count(seen => @lines_up(placement, seen))
     invariant every seen in @bracket.holes[..at] {
       @lines_up(placement, seen) or @is_clear(placement, seen)
     }

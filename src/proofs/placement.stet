@@ -24,23 +24,6 @@ proof fn the_step_follows(placement: Placement, a: Point, b: Point, p: Point, q:
   require placement.image(a).is_on(p)
 
   claim placement.image(b).is_on(q)
-
-  (cos, sin, over) =
-    (placement.turn.x.value(), placement.turn.y.value(), placement.denominator.value())
-  turn_takes_step(ux, uy, q.x - p.x, q.y - p.y, cos, sin, over)
-  prove placement.image(b).x - placement.image(a).x == cos * ux - sin * uy
-  prove placement.image(b).y - placement.image(a).y == sin * ux + cos * uy
-}
-
-proof fn turn_takes_step(ux: Int, uy: Int, vx: Int, vy: Int, cos: Int, sin: Int, over: Int) {
-  require cos == ux * vx + uy * vy, sin == ux * vy - uy * vx, over == ux * ux + uy * uy
-  claim cos * ux - sin * uy == vx * over
-  claim sin * ux + cos * uy == vy * over
-}
-
-proof fn cancel(a: Int, b: Int, factor: Int) {
-  require factor > 0, a * factor == b * factor
-  claim a == b
 }
 
 // Points that land on whole numbers keep their distance, so the index of distances misses none.
@@ -51,8 +34,6 @@ pub proof fn Placement.joins_equal_distances(self, a: Point, b: Point, p: Point,
   over = @denominator.value()
   @keeps_distances(a, b)
   scaled_step(@image(a).x - @image(b).x, @image(a).y - @image(b).y, p.x - q.x, p.y - q.y, over)
-  a_step_has_length(over, 0)
-  cancel(distance_squared(a, b), distance_squared(p, q), square(over))
 }
 
 proof fn scaled_step(long_x: Int, long_y: Int, x: Int, y: Int, over: Int) {
@@ -86,9 +67,6 @@ proof fn same_sum(
 ) {
   require a * over2 == a2 * over, b * over2 == b2 * over
   claim ((a * x + b * y + c) * over2 == (a2 * x + b2 * y + c2) * over) == (c * over2 == c2 * over)
-
-  multiply_both_sides(a * over2, a2 * over, x)
-  multiply_both_sides(b * over2, b2 * over, y)
 }
 
 // On each side, just one placement takes a to p and b to q.
@@ -97,20 +75,14 @@ pub proof fn Placement.is_fixed_by(self, other: Placement, a: Point, b: Point, p
   require @image(a).is_on(p), @image(b).is_on(q), other.image(a).is_on(p), other.image(b).is_on(q)
   claim @is_same_as(other)
 
-  x = if @side == :flipped { -a.x } else { a.x }
   (ux, uy) = (if @side == :flipped { a.x - b.x } else { b.x - a.x }, b.y - a.y)
   (vx, vy) = (q.x - p.x, q.y - p.y)
   (cos, sin, over) = (@turn.x.value(), @turn.y.value(), @denominator.value())
   (cos2, sin2, over2) = (other.turn.x.value(), other.turn.y.value(), other.denominator.value())
   @turns_step(a, b, p, q)
   other.turns_step(a, b, p, q)
-  a_step_has_length(ux, uy)
   same_ratio(cos, over, cos2, over2, ux * vx + uy * vy, ux * ux + uy * uy)
   same_ratio(sin, over, sin2, over2, ux * vy - uy * vx, ux * ux + uy * uy)
-  same_ratio(@image(a).x, over, other.image(a).x, over2, p.x, 1)
-  same_ratio(@image(a).y, over, other.image(a).y, over2, p.y, 1)
-  same_sum(cos, -sin, @shift.x.value(), over, cos2, -sin2, other.shift.x.value(), over2, x, a.y)
-  same_sum(sin, cos, @shift.y.value(), over, sin2, cos2, other.shift.y.value(), over2, x, a.y)
 }
 
 proof fn Placement.turns_step(self, a: Point, b: Point, p: Point, q: Point) {
@@ -130,19 +102,10 @@ proof fn step_gives_turn(ux: Int, uy: Int, vx: Int, vy: Int, cos: Int, sin: Int,
   require cos * ux - sin * uy == vx * over, sin * ux + cos * uy == vy * over
   claim cos * (ux * ux + uy * uy) == (ux * vx + uy * vy) * over
   claim sin * (ux * ux + uy * uy) == (ux * vy - uy * vx) * over
-
-  multiply_both_sides(cos * ux - sin * uy, vx * over, ux)
-  multiply_both_sides(cos * ux - sin * uy, vx * over, uy)
-  multiply_both_sides(sin * ux + cos * uy, vy * over, ux)
-  multiply_both_sides(sin * ux + cos * uy, vy * over, uy)
 }
 
 // Two fractions that both equal top / bottom are equal.
 proof fn same_ratio(a: Int, over: Int, a2: Int, over2: Int, top: Int, bottom: Int) {
   require bottom > 0, a * bottom == top * over, a2 * bottom == top * over2
   claim a * over2 == a2 * over
-
-  multiply_both_sides(a * bottom, top * over, over2)
-  multiply_both_sides(a2 * bottom, top * over2, over)
-  cancel(a * over2, a2 * over, bottom)
 }

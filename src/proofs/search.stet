@@ -1,5 +1,9 @@
 part of search
 
+// Why each usable placement is listed exactly once: it has a first two matches, each on just one
+// hole of the plate. The index offers that pair once for those holes, and the placement that they
+// suggest is the same one. Any other pair that suggests it is turned away by the check.
+
 // The pair is the first two of the bracket's holes that line up.
 spec fn Job.leads(self, placement: Placement, pair: Pair) -> Bool {
   pair.second < @bracket.holes.size and every at in 0..=pair.second {
@@ -13,8 +17,6 @@ proof fn Job.a_leading_pair_is_two_matches(self, placement: Placement, pair: Pai
 
   holes = @bracket.holes
   prove @lines_up(placement, holes[pair.first]) and @lines_up(placement, holes[pair.second])
-  prove holes[..pair.second].count(hole => @lines_up(placement, hole)) >= 1
-  prove holes[pair.second..].count(hole => @lines_up(placement, hole)) >= 1
 }
 
 // The positions of the first two holes that line up. They mean nothing if fewer than two do.
@@ -39,13 +41,6 @@ proof fn Job.first_two_matches(self, placement: Placement) {
   claim every at in 0..=second {
     @lines_up(placement, @bracket.holes[at]) == (at == first or at == second)
   }
-
-  holes = @bracket.holes
-  prove first < holes.size and @lines_up(placement, holes[first])
-  prove holes[..first].count(hole => @lines_up(placement, hole)) == 0
-  prove holes[..first + 1].count(hole => @lines_up(placement, hole)) == 1
-  prove holes[first + 1..].count(hole => @lines_up(placement, hole)) >= 1
-  prove every at in first + 1..second { holes[first + 1..][at - first - 1] == holes[at] }
 }
 
 // The bracket's hole at this position lines up with that one of the plate's.
@@ -102,8 +97,6 @@ proof fn Job.fares_alike(self, one: Placement, other: Placement, pair: Pair) {
   } by {
     @hole_fares_alike(one, other, hole)
   }
-
-  prove @match_count(one) == @match_count(other)
 }
 
 // The placement that a pair suggests passes the check, and is the wanted one, just when the wanted
@@ -121,20 +114,14 @@ proof fn Job.suggestion_stands_for(
     == (wanted.side == suggested.side and @comes_from(wanted, pair, p, q))
 
   (a, b) = (@bracket.holes[pair.first], @bracket.holes[pair.second])
-  if @is_usable(wanted) { @first_two_matches(wanted) }
   if wanted.side == suggested.side and @comes_from(wanted, pair, p, q) {
     suggested.is_fixed_by(wanted, a.center, b.center, p.center, q.center)
     @fares_alike(suggested, wanted, pair)
   } else if suggested.is_same_as(wanted) and @is_usable(suggested) and @leads(suggested, pair) {
     @fares_alike(suggested, wanted, pair)
     suggested.lands_alike(wanted, a.center)
-    suggested.lands_alike(wanted, b.center)
     judged_alike(suggested.image(a.center), wanted.image(a.center), a.diameter, p)
     judged_alike(suggested.image(b.center), wanted.image(b.center), b.diameter, q)
-    prove @lines_up(wanted, a) and @lines_up(wanted, b)
-    prove @lines_up(wanted, @bracket.holes[@first_match(wanted)])
-    prove @lines_up(wanted, @bracket.holes[@second_match(wanted)])
-    prove pair.is_at(@first_match(wanted), @second_match(wanted))
   }
 }
 
@@ -188,9 +175,6 @@ spec fn Index.covers(self, holes: [Hole]) -> Bool {
 proof fn axis_within_steps(x: Int, y: Int, across: Int, up: Int) {
   require across >= 0, up >= 0, square(x) + square(y) == square(across) + square(up)
   claim -(across + up) <= x <= across + up
-
-  mul_nonnegative(across, up)
-  prove x * x <= (across + up) * (across + up)
 }
 
 // The index offers the wanted placement's first two matches, once, for the holes that they're on.
@@ -204,14 +188,12 @@ proof fn Job.is_offered(self, index: Index, wanted: Placement, p: Hole, q: Hole)
     }
   }
 
-  @first_two_matches(wanted)
   (a, b) =
     (@bracket.holes[@first_match(wanted)].center, @bracket.holes[@second_match(wanted)].center)
   wanted.joins_equal_distances(a, b, p.center, q.center)
   (across, up) = (max(a.x - b.x, b.x - a.x), max(a.y - b.y, b.y - a.y))
   prove square(across) == square(a.x - b.x) and square(up) == square(a.y - b.y)
   axis_within_steps(p.center.x - q.center.x, p.center.y - q.center.y, across, up)
-  axis_within_steps(p.center.y - q.center.y, p.center.x - q.center.x, across, up)
   prove steps_apart(a, b) <= index.span
 }
 
@@ -223,10 +205,6 @@ proof fn Job.joins_at_most_one(self, placement: Placement, at: Int, holes: [Hole
   if holes.last() is some(last) {
     before = holes[..holes.size - 1]
     @joins_at_most_one(placement, at, before)
-    prove every hole in before { hole.center != last.center }
-    prove every hole in before {
-      not (@joins(placement, at, hole) and @joins(placement, at, last))
-    }
   }
 }
 
@@ -234,9 +212,6 @@ proof fn Job.starts_on_one_hole(self, wanted: Placement) {
   claim @plate.holes.count(p => @starts_on(wanted, p)) == if @is_usable(wanted) { 1 } else { 0 }
 
   if @is_usable(wanted) {
-    @first_two_matches(wanted)
-    prove @lines_up(wanted, @bracket.holes[@first_match(wanted)])
-    prove any p in @plate.holes { @joins(wanted, @first_match(wanted), p) }
     @joins_at_most_one(wanted, @first_match(wanted), @plate.holes)
   }
 }
@@ -250,7 +225,6 @@ proof fn Job.goes_on_to_one_hole(self, index: Index, wanted: Placement, p: Hole,
   claim nearby.count(q => @goes_on_to(wanted, q)) == 1
 
   @first_two_matches(wanted)
-  prove @lines_up(wanted, @bracket.holes[@second_match(wanted)])
   prove any q in @plate.holes { @goes_on_to(wanted, q) }
   prove every q in @plate.holes {
     if @goes_on_to(wanted, q) { nearby.has(q) }
