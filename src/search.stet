@@ -52,6 +52,10 @@ pub spec fn times_listed(fits: [Fit], placement: Placement) -> Int {
 pub fn Job.landing(self, placement: Placement, hole: Hole) -> Landing {
   claim (result is :lines_up(_)) == @lines_up(placement, hole)
   claim (result is :needs_drilling) == @is_clear(placement, hole)
+  claim if result is :lines_up(other) {
+    @plate.holes.has(other)
+      and is_match(placement.image(hole.center), hole.diameter, @tolerance, other)
+  }
 
   @plate.landing(placement.place(hole.center), hole.diameter, @tolerance)
 }
