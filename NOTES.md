@@ -16,3 +16,14 @@
 4. No placement with two or more matches is missed, on either side, unless it breaks rule 3.
 5. No placement is listed twice.
 6. The placements with the most matches come first.
+
+## Other rules that a user would notice
+- A bracket hole that's centered on a plate hole of an incompatible size would have to be drilled,
+  so it breaks in, and the placement is rejected.
+- Holes in one file may overlap, as in a keyhole, but two with the same center are refused. A match
+  holds even if another of the plate's holes overlaps it.
+- New holes are only checked against the plate's holes, and not against each other.
+- Neither part has an outline, so a hole to drill may lie beyond the plate's edge.
+- A file with fewer than two holes is valid, and gives no placements.
+- Coordinates, and diameters in millionths, have to fit in 64 bits. Input is never rounded.
+- Placements with as many matches are listed face up first, and then by angle from 0 to 360.

@@ -88,3 +88,25 @@ test "a reader that goes away ends the tool with 141" with scenarios {
     expect process.wait_for_exit(1m) == 141
   })
 }
+
+const example_bracket: [u8] = embed "../examples/bracket.txt"
+const example_plate: [u8] = embed "../examples/plate.txt"
+
+test "the README's example" with scenarios {
+  with_tool(() => {
+    write_file("bracket", example_bracket)
+    write_file("plate", example_plate)
+    expect run_command("bracket plate --top 1").stdout == """
+      The best 1 of 4 placements.
+
+      1. 3 of 4 holes line up
+        face up, turned about 53.130 degrees (cos 3/5, sin 4/5)
+        origin at (100, 100)
+        (0, 0): lines up with (100, 100)
+        (50, 0): lines up with (130, 140)
+        (0, 20): lines up with (84, 112)
+        (25, 11): drill 3.5 at (531/5, 633/5), about (106.200, 126.600)
+
+      """
+  })
+}
