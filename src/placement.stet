@@ -40,6 +40,25 @@ pub spec fn Placement.is_same_as(self, other: Placement) -> Bool {
     and @shift.y.value() * other_over == other.shift.y.value() * over
 }
 
+pub spec fn Placement.is_below_180(self) -> Bool {
+  @turn.y.value() > 0 or (@turn.y.value() == 0 and @turn.x.value() > 0)
+}
+
+// The order of ties: face up first, and then by angle. From 0 up to 180 degrees the cosine falls,
+// and from 180 up to 360 it rises.
+pub spec fn Placement.is_earlier_than(self, other: Placement) -> Bool {
+  opaque
+  cos = @turn.x.value() * other.denominator.value()
+  other_cos = other.turn.x.value() * @denominator.value()
+  if @side != other.side {
+    @side == :face_up
+  } else if @is_below_180() {
+    not other.is_below_180() or cos > other_cos
+  } else {
+    not other.is_below_180() and cos < other_cos
+  }
+}
+
 // A placement never stretches or skews the bracket.
 pub proof fn Placement.keeps_distances(self, a: Point, b: Point) {
   claim square(@image(a).x - @image(b).x) + square(@image(a).y - @image(b).y)
@@ -89,6 +108,21 @@ pub fn Placement.place(self, point: Point) -> Spot {
   claim result.position() == @image(point)
 
   Spot { numerator: @turn.times(@side.apply(point)).add(@shift), denominator: @denominator }
+}
+
+fn Placement.is_180_or_more(self) -> Bool {
+  @turn.y.negative or (@turn.y.is_zero() and @turn.x.negative)
+}
+
+// Compares the sides, and then the turns, exactly.
+pub fn Placement.comes_before(self, other: Placement) -> Bool {
+  claim result == @is_earlier_than(other)
+
+  if @side != other.side { return @side == :face_up }
+  if @turn == other.turn and @denominator == other.denominator { return false }
+  if @is_180_or_more() != other.is_180_or_more() { return other.is_180_or_more() }
+  order = @turn.x.mul(other.denominator).compare(other.turn.x.mul(@denominator))
+  if @is_180_or_more() { order < 0 } else { order > 0 }
 }
 
 // Returns the counterclockwise turn, from 0 to 360. It's approximate, so no match depends on it.

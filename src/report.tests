@@ -46,3 +46,11 @@ test "ties are listed face up first, and then by angle" {
     "flipped, turned 270 degrees",
   ]
 }
+
+test "ties are in order of angle even where a float can't tell the angles apart" {
+  far = 4_000_000_000_000_000_000
+  listed = entries("0 0 1\n{far} 1 2", "0 0 1\n-{far} -1 2\n-{far} 1 2")
+  expect listed[0].contains("face up, turned about 180.000 degrees")
+  expect listed[0].contains("lines up with (-{far}, 1)")
+  expect listed[1].contains("face up, turned 180 degrees")
+}

@@ -13,7 +13,7 @@ pub data Job { bracket: Pattern, plate: Plate, tolerance: Tolerance }
 
 // A usable placement, and how many holes line up. There can be millions, so the landings aren't
 // kept, and are worked out again for the fits that are printed.
-pub data Fit { placement: Placement, matches: Int }
+pub data Fit { placement: Placement, matches: Size }
 
 pub spec fn Job.lines_up(self, placement: Placement, hole: Hole) -> Bool {
   opaque
@@ -46,6 +46,14 @@ pub spec fn Job.is_right(self, fit: Fit) -> Bool {
 
 pub spec fn times_listed(fits: [Fit], placement: Placement) -> Int {
   fits.count(fit => fit.placement.is_same_as(placement))
+}
+
+pub spec fn has_ties_in_order(fits: [Fit]) -> Bool {
+  every i in 1..fits.size {
+    if fits[i - 1].matches == fits[i].matches {
+      not fits[i].placement.is_earlier_than(fits[i - 1].placement)
+    }
+  }
 }
 
 // Returns what one of the bracket's holes lands on.
@@ -220,6 +228,35 @@ fn Job.fits_from(self, index: Index, p: Hole) -> List<Fit> {
   fits
 }
 
+fn are_ties_sorted(fits: [Fit]) -> Bool {
+  claim result == has_ties_in_order(fits)
+
+  for i in 1..fits.size {
+    (previous, fit) = (fits[i - 1], fits[i])
+    if previous.matches == fit.matches and fit.placement.comes_before(previous.placement) {
+      return false
+    }
+  }
+
+  true
+}
+
+fn rank(edit fits: List<Fit>) {
+  claim is_permutation(fits, old fits)
+  claim every i in 1..fits.size { fits[i - 1].matches >= fits[i].matches }
+  claim has_ties_in_order(fits)
+
+  // The second sort is stable, so the first one breaks its ties.
+  fits.sort_by(fit => (fit.placement.side == :flipped, fit.placement.degrees()))
+  fits.sort_by_int(fit => -fit.matches)
+  if are_ties_sorted(fits) { return }
+
+  // Some angles were too close for floats to tell apart. Sorting them exactly is slower.
+  fits.sort_with((a, b) => a.placement.comes_before(b.placement))
+  fits.sort_by_int(fit => -fit.matches)
+  if not are_ties_sorted(fits) { panic("an exact sort leaves the ties in order") }
+}
+
 // Returns every fit with two or more matches, most first. Ties go face up first, and then by angle.
 pub fn Job.fits(self) -> List<Fit> {
   claim every fit in result { @is_right(fit) }
@@ -228,6 +265,7 @@ pub fn Job.fits(self) -> List<Fit> {
   }
 
   claim every i in 1..result.size { result[i - 1].matches >= result[i].matches }
+  claim has_ties_in_order(result)
 
   index = Index.new(@bracket.holes)
   var fits = List<Fit>()
@@ -245,8 +283,6 @@ pub fn Job.fits(self) -> List<Fit> {
     @starts_on_one_hole(wanted)
   }
 
-  // The second sort is stable, so the first one breaks its ties.
-  fits.sort_by(fit => (fit.placement.side == :flipped, fit.placement.degrees()))
-  fits.sort_by_int(fit => -fit.matches)
+  rank(edit fits)
   fits
 }
