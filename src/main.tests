@@ -1,5 +1,7 @@
 // These tests run the real main on a simulated machine.
 import server/scenarios { CommandResult, run_command, start_command, write_file }
+import ./builder
+import ./cases { Case, Scale, draw_case, file_text, length_text }
 
 fn with_tool(scene: fn()) {
   files = [
@@ -108,5 +110,52 @@ test "the README's example" with scenarios {
         (25, 11): drill 3.5 at (531/5, 633/5), about (106.200, 126.600)
 
       """
+  })
+}
+
+fn run_case(case: Case, options: Str = "") -> CommandResult {
+  write_file("bracket", file_text(case.bracket))
+  write_file("plate", file_text(case.plate))
+  run_command("bracket plate --tolerance {length_text(case.tolerance)}{options}")
+}
+
+test "a builder who follows the printed text gets a bracket that fits" (seed: u64, scale: Scale)
+    with scenarios {
+  with_tool(() => {
+    case = draw_case(seed, scale)
+    result = run_case(case)
+    entries = builder.follow_all(result.stdout, case)
+    expect result.stderr == "" and result.exit_code == if entries.is_empty() { 1 } else { 0 }
+  })
+}
+
+// The test above would pass if the drawn cases had nothing to print.
+test "the drawn cases print every kind of line, at each scale" with scenarios {
+  with_tool(() => {
+    scale = each(Scale.all)
+    printed = List.filled_by(20, seed => run_case(draw_case(u64(seed), scale)).stdout).join("")
+    for words in [
+      ". 7 of",
+      "flipped, turned about",
+      "turned 90 degrees",
+      "drill 2.999999",
+      "about (-",
+    ] {
+      expect printed.contains(words)
+    }
+  })
+}
+
+test "--top prints the start of the whole list" (seed: u64, skipped: u8) with scenarios {
+  with_tool(() => {
+    case = draw_case(seed, :crowded)
+    parts = run_case(case).stdout.split_text("\n\n").list()
+    found = parts.size - 1
+    if found < 2 { return }
+
+    top = 1 + skipped % (found - 1)
+    heading = "The best {top.with_commas()} of {found.with_commas()} placements."
+    expect run_case(case, " --top {top}")
+      == CommandResult { stdout: "{heading}\n\n{parts[1..=top].join("\n\n")}\n" }
   })
 }
