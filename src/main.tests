@@ -2,6 +2,7 @@
 import server/scenarios { CommandResult, run_command, start_command, write_file }
 import ./builder
 import ./cases { Case, Scale, draw_case, file_text, length_text }
+import ./pair_model
 
 fn with_tool(scene: fn()) {
   files = [
@@ -129,7 +130,16 @@ test "a builder who follows the printed text gets a bracket that fits" (seed: u6
   })
 }
 
-// The test above would pass if the drawn cases had nothing to print.
+test "just the model's placements are printed, at any scale" (seed: u64, scale: Scale)
+    with scenarios {
+  with_tool(() => {
+    case = draw_case(seed, scale)
+    entries = builder.follow_all(run_case(case).stdout, case)
+    expect Set.of(entries.map(entry => entry.laying)) == pair_model.layings(case)
+  })
+}
+
+// The tests above would pass if the drawn cases had nothing to print.
 test "the drawn cases print every kind of line, at each scale" with scenarios {
   with_tool(() => {
     scale = each(Scale.all)

@@ -1,5 +1,5 @@
 // Compares the search with a slow model of the spec. The model knows nothing about pairs: it tries
-// every turn that has a rational cosine and sine, with every shift that puts a hole on a hole.
+// every turn that has a rational cosine and sine, with every shift that puts two holes on holes.
 import big { Integer }
 import random
 import ./holes { Pattern }
@@ -9,20 +9,23 @@ import ./search { Fit, Job }
 // Diameters are in tenths.
 data Circle { x: Int, y: Int, tenths: Int }
 
-// Centers are from -3 to 3, so no squared distance, and so no denominator, is above 72.
-const largest_denominator = 72
+// Centers are at most this far from (0, 0) along each axis.
+type Reach = Int where 3 <= it <= 10
+
+// No squared distance, and so no denominator, is above this.
+fn largest_denominator(reach: Reach) -> Int { 8 * reach * reach }
 
 // The cosine and the sine, as fractions over the last number, in lowest terms.
 const turns: List<(Int, Int, Int)> = rational_turns()
 
 fn rational_turns() -> List<(Int, Int, Int)> {
   var found = List<(Int, Int, Int)>()
-  for over in 1..=largest_denominator {
+  for over in 1..=largest_denominator(10) {
     for cos in -over..=over {
-      for sin in -over..=over {
-        if cos * cos + sin * sin == over * over and cos.gcd(sin) == 1 {
-          found.push((cos, sin, over))
-        }
+      sin = (over * over - cos * cos).isqrt()
+      if cos * cos + sin * sin == over * over and cos.gcd(sin) == 1 {
+        found.push((cos, sin, over))
+        if sin != 0 { found.push((cos, -sin, over)) }
       }
     }
   }
@@ -34,22 +37,28 @@ fn rational_turns() -> List<(Int, Int, Int)> {
 // are the centers that the bracket's holes line up with.
 data Answer { is_flipped: Bool, numbers: List<Int>, partners: List<(Int, Int)?> }
 
-fn model(bracket: [Circle], plate: [Circle], tolerance: Int) -> Set<Answer> {
+fn model(bracket: [Circle], plate: [Circle], tolerance: Int, reach: Reach) -> Set<Answer> {
   var answers = Set<Answer>()
   for is_flipped in [false, true] {
     for (cos, sin, over) in turns {
+      if over > largest_denominator(reach) { break }
       turned = bracket.map(hole => {
         x = if is_flipped { -hole.x } else { hole.x }
         Circle { ..hole, x: cos * x - sin * hole.y, y: sin * x + cos * hole.y }
       })
 
+      var shifts = Map<(Int, Int), Int>()
       for anchor in turned {
         for target in plate {
-          (dx, dy) = (target.x * over - anchor.x, target.y * over - anchor.y)
-          moved = turned.map(hole => Circle { ..hole, x: hole.x + dx, y: hole.y + dy })
-          if partners(moved, over, plate, tolerance) is some(found) {
-            answers.add(Answer { is_flipped, numbers: [cos, sin, dx, dy, over], partners: found })
-          }
+          shifts.increment((target.x * over - anchor.x, target.y * over - anchor.y))
+        }
+      }
+
+      for (dx, dy), holes_on_holes in shifts {
+        if holes_on_holes < 2 { continue }
+        moved = turned.map(hole => Circle { ..hole, x: hole.x + dx, y: hole.y + dy })
+        if partners(moved, over, plate, tolerance) is some(found) {
+          answers.add(Answer { is_flipped, numbers: [cos, sin, dx, dy, over], partners: found })
         }
       }
     }
@@ -104,21 +113,22 @@ fn pattern(circles: [Circle]) -> Pattern {
 }
 
 // The sizes are chosen so that holes often match, miss, touch and overlap.
-fn random_circles(edit rng: random.Rng, count: Int) -> List<Circle> {
+fn random_circles(edit rng: random.Rng, count: Int, reach: Reach) -> List<Circle> {
   sizes = [2, 2, 2, 2, 2, 4, 4, 10, 18, 30]
-  var cells = List.filled_by(49, cell => cell)
+  width = 2 * reach + 1
+  var cells = List.filled_by(width * width, cell => cell)
   rng.shuffle(edit cells)
   cells[..count].map(cell => Circle {
-    x: cell % 7 - 3,
-    y: cell / 7 - 3,
+    x: cell % width - reach,
+    y: cell / width - reach,
     tenths: sizes[rng.below(sizes.size)],
   })
 }
 
-test "the search lists just what the model does, once each and best first" (seed: u64) {
+fn compare_with_model(seed: u64, reach: Reach, most_in_bracket: Int, most_in_plate: Int) {
   var rng = random.new(seed)
-  bracket = random_circles(edit rng, 2 + rng.below(4))
-  plate = random_circles(edit rng, 2 + rng.below(13))
+  bracket = random_circles(edit rng, 2 + rng.below(most_in_bracket - 1), reach)
+  plate = random_circles(edit rng, 2 + rng.below(most_in_plate - 1), reach)
   is_tolerant = rng.below(2) == 0
   job = Job {
     bracket: pattern(bracket),
@@ -127,8 +137,16 @@ test "the search lists just what the model does, once each and best first" (seed
   }
 
   answers = job.fits().map(fit => answer(fit, job))
-  expected = model(bracket, plate, if is_tolerant { 2 } else { 0 })
+  expected = model(bracket, plate, if is_tolerant { 2 } else { 0 }, reach)
   expect Set.of(answers) == expected
   expect answers.size == expected.size
   expect answers.map(each => -each.partners.count(partner => partner is not none)).is_sorted()
+}
+
+test "the search lists just what the model does, once each and best first" (seed: u64) {
+  compare_with_model(seed, reach: 3, most_in_bracket: 5, most_in_plate: 14)
+}
+
+test "it does so for wider patterns with more holes too" (seed: u64, reach: Reach) {
+  compare_with_model(seed, reach, most_in_bracket: 10, most_in_plate: 30)
 }

@@ -1,0 +1,57 @@
+// A second model of the spec, for coordinates that are too large to try every turn. It lays each
+// pair of the bracket's holes on each pair of the plate's, with no index, and keeps a set.
+import ./bench { Laying, Mark, center, leaves_a_wall, lines_up, whole }
+import ./cases { Case, Circle }
+
+// Returns the laying that takes a to p and b to q, which are the same distance apart.
+fn joining(is_flipped: Bool, a: Circle, b: Circle, p: Circle, q: Circle) -> Laying {
+  zero = Mark { x: whole(0), y: whole(0) }
+  unturned = Laying { is_flipped, cos: whole(1), sin: whole(0), origin: zero }
+  from = step(unturned.lay(a), unturned.lay(b))
+  onto = step(center(p), center(q))
+
+  // The turn is one step divided by the other, as complex numbers.
+  length_squared = from.x.squared().plus(from.y.squared())
+  cos = onto.x.times(from.x).plus(onto.y.times(from.y)).over(length_squared)
+  sin = onto.y.times(from.x).minus(onto.x.times(from.y)).over(length_squared)
+  turned = Laying { ..unturned, cos, sin }
+  Laying { ..turned, origin: step(turned.lay(a), center(p)) }
+}
+
+fn step(from: Mark, to: Mark) -> Mark { Mark { x: to.x.minus(from.x), y: to.y.minus(from.y) } }
+
+fn is_listed(laying: Laying, case: Case) -> Bool {
+  var matches = 0
+  for hole in case.bracket {
+    at = laying.lay(hole)
+    if case.plate.any(other => lines_up(at, hole.millionths, other, case.tolerance)) {
+      matches += 1
+    } else if not case.plate.all(other => leaves_a_wall(at, hole.millionths, other)) {
+      return false
+    }
+  }
+
+  matches >= 2
+}
+
+// The drawn patterns are small enough for this to fit.
+fn squared_length(a: Circle, b: Circle) -> i128 {
+  (across, up) = (i128(a.x) - b.x, i128(a.y) - b.y)
+  across * across + up * up
+}
+
+pub fn layings(case: Case) -> Set<Laying> {
+  var tried = Set<Laying>()
+  for at, b in case.bracket {
+    for a in case.bracket[..at] {
+      for p in case.plate {
+        for q in case.plate.filter(q => squared_length(p, q) == squared_length(a, b)) {
+          for is_flipped in [false, true] { tried.add(joining(is_flipped, a, b, p, q)) }
+        }
+      }
+    }
+  }
+
+  tried.retain(laying => is_listed(laying, case))
+  tried
+}
