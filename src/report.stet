@@ -6,26 +6,7 @@ import ./placement { Placement }
 import ./plate { is_match }
 import ./search { Fit, Job }
 
-spec fn pair_text(x: [u8], y: [u8]) -> [u8] { "(".bytes + x + ", ".bytes + y + ")".bytes }
-
-// The numbers that are printed for a position. The last two are left out unless has_decimals.
-spec data Numerals { x: [u8], y: [u8], has_decimals: Bool, about_x: [u8], about_y: [u8] }
-
-spec fn Numerals.text(self) -> [u8] {
-  pair_text(@x, @y)
-    + if @has_decimals { ", about ".bytes + pair_text(@about_x, @about_y) } else { [] }
-}
-
-spec fn says_position(text: [u8], at: Position) -> Bool {
-  any numerals: Numerals {
-    text == numerals.text()
-      and says_exactly(numerals.x, at.x, at.over)
-      and says_exactly(numerals.y, at.y, at.over)
-      and (not numerals.has_decimals
-        or (says_nearly(numerals.about_x, at.x, at.over)
-          and says_nearly(numerals.about_y, at.y, at.over)))
-  }
-}
+part proofs/report
 
 fn point_text(point: Point) -> Text {
   claim result.bytes == pair_text(signed_decimal(point.x), signed_decimal(point.y))
@@ -87,10 +68,52 @@ fn instruction(job: Job, placement: Placement, hole: Hole) -> Text {
 }
 
 fn turn_text(placement: Placement) -> Text {
+  claim says_turn(
+    result.bytes,
+    placement.turn.x.value(),
+    placement.turn.y.value(),
+    placement.denominator.value(),
+  )
+
   (cos, sin, over) = (placement.turn.x, placement.turn.y, placement.denominator)
-  if cos.is_zero() or sin.is_zero() { return "{placement.degrees().to_fixed(0)} degrees" }
-  ratios = "cos {fraction(cos, over)}, sin {fraction(sin, over)}"
-  "about {placement.degrees().to_fixed(3)} degrees ({ratios})"
+  proof placement.right_angles_are_whole()
+  if sin.is_zero() {
+    return if cos.negative { "180 degrees" } else { "0 degrees" }
+  }
+
+  if cos.is_zero() {
+    return if sin.negative { "270 degrees" } else { "90 degrees" }
+  }
+
+  degrees = placement.degrees().to_fixed(3)
+  (cos_text, sin_text) = (fraction(cos, over), fraction(sin, over))
+  text = "about {degrees} degrees (cos {cos_text}, sin {sin_text})"
+  prove text.bytes
+    == TurnNumerals { degrees: degrees.bytes, cos: cos_text.bytes, sin: sin_text.bytes }.text()
+  text
+}
+
+// Says how to lay the bracket.
+fn directions(placement: Placement) -> Text {
+  spec turn = placement.turn
+  spec shift = placement.shift
+  spec over = placement.denominator.value()
+  claim any angle: Text {
+    any origin: Text {
+      says_turn(angle.bytes, turn.x.value(), turn.y.value(), over)
+        and says_position(origin.bytes, Position { x: shift.x.value(), y: shift.y.value(), over })
+        and result
+          == "  {if placement.side == :flipped { "flipped" } else { "face up" }}, turned {angle}\n  origin at {origin}\n"
+    }
+  }
+
+  side = match placement.side {
+    :face_up => "face up"
+    :flipped => "flipped"
+  }
+
+  origin = placement.place(Point { x: 0, y: 0 })
+  "  {side}, turned {turn_text(placement)}\n  origin at {spot_text(origin)}\n"
 }
 
 pub fn heading(found: Int, shown: Int) -> Text {
@@ -101,17 +124,10 @@ pub fn heading(found: Int, shown: Int) -> Text {
 
 pub fn entry(number: Int, fit: Fit, job: Job) -> Text {
   bracket = job.bracket.holes
-  placement = fit.placement
-  side = match placement.side {
-    :face_up => "face up"
-    :flipped => "flipped"
-  }
-
   var text = "\n{number}. {fit.matches} of {bracket.size} holes line up\n"
-  text.add("  {side}, turned {turn_text(placement)}\n")
-  text.add("  origin at {spot_text(placement.place(Point { x: 0, y: 0 }))}\n")
+  text.add(directions(fit.placement))
   for hole in bracket {
-    text.add("  {point_text(hole.center)}: {instruction(job, placement, hole)}\n")
+    text.add("  {point_text(hole.center)}: {instruction(job, fit.placement, hole)}\n")
   }
 
   text

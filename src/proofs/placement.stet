@@ -109,3 +109,10 @@ proof fn same_ratio(a: Int, over: Int, a2: Int, over2: Int, top: Int, bottom: In
   require bottom > 0, a * bottom == top * over, a2 * bottom == top * over2
   claim a * over2 == a2 * over
 }
+
+pub proof fn Placement.right_angles_are_whole(self) {
+  spec cos = @turn.x.value()
+  spec sin = @turn.y.value()
+  claim if sin == 0 { max(cos, -cos) == @denominator.value() }
+  claim if cos == 0 { max(sin, -sin) == @denominator.value() }
+}
