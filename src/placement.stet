@@ -3,7 +3,7 @@ import big { Integer }
 import ./exact { Position, Spot, Vector, distance_squared, square, squared_distance }
 import ./holes { Point }
 
-part proofs/placement
+part proofs/placement, proofs/any_angle
 
 // A flipped bracket is turned over from left to right, so x becomes -x.
 pub type Side = face_up | flipped
