@@ -26,7 +26,22 @@ pub table Problem | message: Str {
 
 pub data InvalidLine { number: Int, problem: Problem }
 
+pub spec fn before_comment(line: Str) -> Str { line.cut('#').0 }
+
+// The three words are the hole's X, Y and DIAMETER.
+pub spec fn describes(content: Str, hole: Hole) -> Bool {
+  words = content.word_list()
+  words.size == 3
+    and parsed_int(words[0]) == hole.center.x
+    and parsed_int(words[1]) == hole.center.y
+    and any size: Text {
+      size.bytes == words[2] and Length.read(size) is some(length) and length == hole.diameter
+    }
+}
+
 fn parse_hole(line: Str) -> Hole {
+  claim if succeeds { describes(line, result) }
+
   words = line.words().list()
   [x_text, y_text, diameter_text] = words else fail Problem.wrong_fields
   x = x_text.to_int() else fail Problem.bad_coordinate
@@ -38,9 +53,31 @@ fn parse_hole(line: Str) -> Hole {
 
 // Reads a hole from each line, such as "10 -20 4.5". A # starts a comment.
 pub fn Pattern.parse(text: Str) -> Pattern {
+  // No hole is dropped, and none is made up.
+  spec lines = text.trim_prefix("\u{feff}").lines()
+  claim if succeeds {
+    every line in lines {
+      before_comment(line).is_blank()
+        or any hole in result.holes { describes(before_comment(line), hole) }
+    }
+  }
+
+  claim if succeeds {
+    every hole in result.holes {
+      any line in lines { describes(before_comment(line), hole) }
+    }
+  }
+
   var holes = List<Hole>(), centers = Set<Point>()
   for index, line in text.trim_prefix("\u{feff}").lines() {
     invariant every hole in holes { centers.has(hole.center) }
+    invariant every seen in lines[..index] {
+      before_comment(seen).is_blank() or any hole in holes { describes(before_comment(seen), hole) }
+    }
+
+    invariant every hole in holes {
+      any seen in lines { describes(before_comment(seen), hole) }
+    }
 
     (content, _) = line.cut('#')
     if content.is_blank() { continue }
