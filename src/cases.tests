@@ -100,3 +100,23 @@ pub fn draw_case(seed: u64, scale: Scale) -> Case {
 fn nudged(edit rng: random.Rng, center: Complex) -> Complex {
   if rng.chance(0.15) { center.plus(within(edit rng, 3)) } else { center }
 }
+
+// Every number is at an end of its range, or near zero, so that a sum or a difference may overflow.
+pub fn draw_extreme_case(seed: u64) -> Case {
+  var rng = random.new(seed)
+  bracket = extreme_circles(edit rng, 4)
+  plate = extreme_circles(edit rng, 12)
+  Case { bracket, plate, tolerance: one_of(edit rng, [0, Int.max_value() - 2, Int.max_value()]) }
+}
+
+fn extreme_circles(edit rng: random.Rng, count: Int) -> List<Circle> {
+  (least, most) = (Int.min_value(), Int.max_value())
+  coordinates = [least, least + 1, 0, 1, most - 1, most]
+  var circles = List<Circle>()
+  for _ in 0..count {
+    center = Complex { x: one_of(edit rng, coordinates), y: one_of(edit rng, coordinates) }
+    add(edit circles, center, one_of(edit rng, [1, 1, 1, 2, most]))
+  }
+
+  circles
+}

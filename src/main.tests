@@ -1,7 +1,7 @@
 // These tests run the real main on a simulated machine.
 import server/scenarios { CommandResult, run_command, start_command, write_file }
 import ./builder
-import ./cases { Case, Scale, draw_case, file_text, length_text }
+import ./cases { Case, Scale, draw_case, draw_extreme_case, file_text, length_text }
 import ./pair_model
 
 fn with_tool(scene: fn()) {
@@ -134,6 +134,14 @@ test "just the model's placements are printed, at any scale" (seed: u64, scale: 
     with scenarios {
   with_tool(() => {
     case = draw_case(seed, scale)
+    entries = builder.follow_all(run_case(case).stdout, case)
+    expect Set.of(entries.map(entry => entry.laying)) == pair_model.layings(case)
+  })
+}
+
+test "the largest and smallest numbers give the model's placements too" (seed: u64) with scenarios {
+  with_tool(() => {
+    case = draw_extreme_case(seed)
     entries = builder.follow_all(run_case(case).stdout, case)
     expect Set.of(entries.map(entry => entry.laying)) == pair_model.layings(case)
   })

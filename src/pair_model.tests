@@ -1,5 +1,6 @@
 // A second model of the spec, for coordinates that are too large to try every turn. It lays each
 // pair of the bracket's holes on each pair of the plate's, with no index, and keeps a set.
+import big { Integer }
 import ./bench { Laying, Mark, center, leaves_a_wall, lines_up, whole }
 import ./cases { Case, Circle }
 
@@ -34,18 +35,18 @@ fn is_listed(laying: Laying, case: Case) -> Bool {
   matches >= 2
 }
 
-// The drawn patterns are small enough for this to fit.
-fn squared_length(a: Circle, b: Circle) -> i128 {
-  (across, up) = (i128(a.x) - b.x, i128(a.y) - b.y)
-  across * across + up * up
+fn squared_length(a: Circle, b: Circle) -> Integer {
+  (across, up) = (Integer.from_int(a.x).sub_int(b.x), Integer.from_int(a.y).sub_int(b.y))
+  across.pow(2).add(up.pow(2))
 }
 
 pub fn layings(case: Case) -> Set<Laying> {
   var tried = Set<Laying>()
   for at, b in case.bracket {
     for a in case.bracket[..at] {
+      length = squared_length(a, b)
       for p in case.plate {
-        for q in case.plate.filter(q => squared_length(p, q) == squared_length(a, b)) {
+        for q in case.plate.filter(q => squared_length(p, q) == length) {
           for is_flipped in [false, true] { tried.add(joining(is_flipped, a, b, p, q)) }
         }
       }
