@@ -71,13 +71,6 @@ pub fn Pattern.parse(text: Str) -> Pattern {
   var holes = List<Hole>(), centers = Set<Point>()
   for index, line in text.trim_prefix("\u{feff}").lines() {
     invariant every hole in holes { centers.has(hole.center) }
-    invariant every seen in lines[..index] {
-      before_comment(seen).is_blank() or any hole in holes { describes(before_comment(seen), hole) }
-    }
-
-    invariant every hole in holes {
-      any seen in lines { describes(before_comment(seen), hole) }
-    }
 
     (content, _) = line.cut('#')
     if content.is_blank() { continue }

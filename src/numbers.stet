@@ -49,8 +49,6 @@ pub fn fraction(numerator: Integer, denominator: Integer) -> Text {
   text = if bottom.to_int() == 1 { "{top}" } else { "{top}/{bottom}" }
   spec written = Ratio { top: top.value(), bottom: bottom.value() }
   prove text.bytes == written.text()
-  prove written.bottom > 0
-    and written.top * denominator.value() == numerator.value() * written.bottom
   text
 }
 

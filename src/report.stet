@@ -20,9 +20,11 @@ fn spot_text(spot: Spot) -> Text {
 
   over = spot.denominator
   (x, y) = (fraction(spot.numerator.x, over), fraction(spot.numerator.y, over))
-  spec exact = Numerals { x: x.bytes, y: y.bytes, has_decimals: false, about_x: [], about_y: [] }
   if not x.has('/') and not y.has('/') {
+    spec exact = Numerals { x: x.bytes, y: y.bytes, has_decimals: false, about_x: [], about_y: [] }
     text = "({x}, {y})"
+
+    // This names the numerals that the claim says there are.
     prove text.bytes == exact.text()
     return text
   }
@@ -31,7 +33,8 @@ fn spot_text(spot: Spot) -> Text {
   text = "({x}, {y}), about ({about_x}, {about_y})"
   prove text.bytes
     == Numerals {
-      ..exact,
+      x: x.bytes,
+      y: y.bytes,
       has_decimals: true,
       about_x: about_x.bytes,
       about_y: about_y.bytes,

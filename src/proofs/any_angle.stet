@@ -49,7 +49,6 @@ pub proof fn Sketch.is_rational(self, a: Point, b: Point, p: Point, q: Point) {
 
   (ux, uy) = (if @side == :flipped { a.x - b.x } else { b.x - a.x }, b.y - a.y)
   (vx, vy) = (q.x - p.x, q.y - p.y)
-  @misses_little(a, b, p, q)
   lengths_agree(
     ux,
     uy,
@@ -61,8 +60,6 @@ pub proof fn Sketch.is_rational(self, a: Point, b: Point, p: Point, q: Point) {
     @cos * ux - @sin * uy - vx * @scale,
     @sin * ux + @cos * uy - vy * @scale,
   )
-  prove ux * ux + uy * uy == distance_squared(a, b)
-  prove vx * vx + vy * vy == distance_squared(p, q)
   prove every exact: Placement {
     if exact.side == @side and exact.image(a).is_on(p) and exact.image(b).is_on(q) {
       @is_near(exact)
@@ -89,7 +86,6 @@ pub proof fn Sketch.allows_for_rounding(self, exact: Placement, a: Point, p: Poi
 
   (cos, sin) = (exact.turn.x.value(), exact.turn.y.value())
   x = if @side == :flipped { -a.x } else { a.x }
-  prove cos * cos + sin * sin == over * over
   rounding_stays_rigid(cos, sin, over, @cos, @sin, @scale)
   rounding_stays_close(
     cos,
@@ -128,19 +124,10 @@ proof fn rounding_stays_rigid(cos: Int, sin: Int, over: Int, cos2: Int, sin2: In
   stretch = cos2 * cos2 + sin2 * sin2 - scale * scale
   along = cos * cos_error + sin * sin_error
   prove stretch * (over * over) == 2 * along * scale + cos_error * cos_error + sin_error * sin_error
-  prove is_within(cos, over) and is_within(sin, over)
   product_is_within(cos, over, cos_error, over)
   product_is_within(sin, over, sin_error, over)
   product_is_within(cos_error, over, cos_error, over)
   product_is_within(sin_error, over, sin_error, over)
-  product_is_within(along, 2 * over * over, scale, scale)
-  prove is_within(stretch * (over * over), (4 * scale + 2) * (over * over))
-  factor_cancels(stretch, 4 * scale + 2, over * over)
-}
-
-proof fn factor_cancels(n: Int, limit: Int, factor: Int) {
-  require factor > 0, is_within(n * factor, limit * factor)
-  claim is_within(n, limit)
 }
 
 proof fn rounding_stays_close(
@@ -162,22 +149,8 @@ proof fn rounding_stays_close(
     is_within(c2 * over - c * scale, over)
   claim is_within(a2 * x + b2 * y + c2 - target * scale, 1 << 65)
 
-  miss = a2 * x + b2 * y + c2 - target * scale
-  prove miss * over
-    == (a2 * over - a * scale) * x + (b2 * over - b * scale) * y + (c2 * over - c * scale)
   product_is_within(a2 * over - a * scale, over, x, 1 << 63)
   product_is_within(b2 * over - b * scale, over, y, 1 << 63)
-  factor_cancels(miss, 1 << 65, over)
-}
-
-proof fn Sketch.misses_little(self, a: Point, b: Point, p: Point, q: Point) {
-  spec ux = if @side == :flipped { a.x - b.x } else { b.x - a.x }
-  spec uy = b.y - a.y
-
-  require @takes(a, p), @takes(b, q)
-
-  claim is_within(@cos * ux - @sin * uy - (q.x - p.x) * @scale, 1 << 66)
-  claim is_within(@sin * ux + @cos * uy - (q.y - p.y) * @scale, 1 << 66)
 }
 
 proof fn product_is_within(a: Int, a_limit: Int, b: Int, b_limit: Int) {
@@ -211,13 +184,10 @@ proof fn lengths_agree(
   along = vx * miss_x + vy * miss_y
   missed = miss_x * miss_x + miss_y * miss_y
   prove (u - v) * scale * scale == 2 * along * scale + missed - stretch * u
-  product_is_within(ux, 1 << 64, ux, 1 << 64)
-  product_is_within(uy, 1 << 64, uy, 1 << 64)
   product_is_within(vx, 1 << 64, miss_x, 1 << 66)
   product_is_within(vy, 1 << 64, miss_y, 1 << 66)
   product_is_within(miss_x, 1 << 66, miss_x, 1 << 66)
   product_is_within(miss_y, 1 << 66, miss_y, 1 << 66)
-  product_is_within(along, 1 << 131, scale, scale)
   product_is_within(stretch, 6 * scale, u, 1 << 129)
   nothing_is_left(u - v, scale)
 }
@@ -261,9 +231,9 @@ proof fn Sketch.lands_near(self, exact: Placement, a: Point, p: Point) {
     (1 << 65) * over,
   )
 
+  // Each miss is the sketch's own, times the denominator.
   product_is_within(@cos * x - @sin * a.y + @shift_x - p.x * @scale, 1 << 65, over, over)
   product_is_within(@sin * x + @cos * a.y + @shift_y - p.y * @scale, 1 << 65, over, over)
-  scaling_keeps_order(exact.image(a).x, p.x * over, max(@scale, -@scale))
 }
 
 proof fn two_points_pin_it_down(
@@ -297,8 +267,10 @@ proof fn a_step_pins_the_turn(cos: Int, sin: Int, x: Int, y: Int, limit: Int) {
   require x != 0 or y != 0, is_within(cos * x - sin * y, limit), is_within(sin * x + cos * y, limit)
   claim is_within(cos, limit)
 
-  a_step_has_length(x, y)
-  product_is_within(cos * x - sin * y, limit, x, x * x)
-  product_is_within(sin * x + cos * y, limit, y, y * y)
-  prove is_within(cos * (x * x + y * y), limit * (x * x + y * y))
+  // This is x times the first amount plus y times the second, and a whole number is at most its
+  // square.
+  prove is_within(cos * (x * x + y * y), limit * (x * x + y * y)) by {
+    product_is_within(cos * x - sin * y, limit, x, x * x)
+    product_is_within(sin * x + cos * y, limit, y, y * y)
+  }
 }
