@@ -22,6 +22,7 @@ pub table Problem | message: Str {
   bad_coordinate  | "a coordinate must be a whole number that fits in 64 bits"
   bad_diameter    | "a diameter must be above 0 and below 9.2e12, with at most 6 decimal places"
   repeated_center | "an earlier line has a hole with the same center"
+  lone_return     | "a line must end with LF or CR LF, and not with CR alone"
 }
 
 pub data InvalidLine { number: Int, problem: Problem }
@@ -72,10 +73,14 @@ pub fn Pattern.parse(text: Str) -> Pattern {
   for index, line in text.trim_prefix("\u{feff}").lines() {
     invariant every hole in holes { centers.has(hole.center) }
 
-    (content, _) = line.cut('#')
-    if content.is_blank() { continue }
-
+    // An editor may show a new line at a CR, but here its holes would be lost in the comment.
     number = index + 1
+    (content, comment) = line.cut('#')
+    if comment is some(words) and words.trim_end().has('\r') {
+      fail InvalidLine { number, problem: :lone_return }
+    }
+
+    if content.is_blank() { continue }
     hole = parse_hole(content) catch problem { fail InvalidLine { number, problem } }
     if centers.has(hole.center) { fail InvalidLine { number, problem: :repeated_center } }
     centers.add(hole.center)

@@ -34,6 +34,13 @@ test "a center is used once, and blank lines count toward a line's number" {
   expect Pattern.parse("1 2 3\n\n1 2 4") fails InvalidLine { number: 3, problem: :repeated_center }
 }
 
+test "a comment that ends with CR alone doesn't swallow the holes after it" {
+  expect Pattern.parse(
+    each("# X Y D\r0 0 4\r9 0 4\r", "0 0 4 # first\r9 0 4\n")
+  ) fails InvalidLine { number: 1, problem: :lone_return }
+  expect Pattern.parse("0 0 4 # first\r\r\n9 0 4 # last\r").holes.size == 2
+}
+
 test "any holes read back as they were written" (holes: List<Hole>) {
   text = holes.map(hole => "{hole.center.x} {hole.center.y} {hole.diameter}").join("\n")
   if Set.of(holes.map(hole => hole.center)).size == holes.size {
