@@ -8,6 +8,8 @@
   `--tolerance`.
 - **Does a new hole that only touches an existing one break into it?** Here it does, since no wall
   would be left between them.
+- **Are three decimal places enough to drill from?** Walls are judged at the exact position. A hole
+  that's drilled at its "about" position may be off by about 0.0007, and lose a thinner wall.
 
 ## Rules that must always hold
 1. A hole that's said to line up has exactly the center of a plate hole, and a compatible size.
@@ -26,4 +28,7 @@
 - Neither part has an outline, so a hole to drill may lie beyond the plate's edge.
 - A file with fewer than two holes is valid, and gives no placements.
 - Coordinates, and diameters in millionths, have to fit in 64 bits. Input is never rounded.
-- Placements with as many matches are listed face up first, and then by angle from 0 to 360.
+- Placements with as many matches are listed face up first, and then by exact angle from 0 up to
+  360. An angle just under 360 comes last, and is printed as "about 360.000".
+- Lines end with LF or CR LF. A comment that goes on after a CR alone is refused, as it may hide a
+  hole.

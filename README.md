@@ -37,23 +37,56 @@ them, so for a center at 12.5 mm, write everything in tenths.
 It exits with 0 if there's a placement, 1 if there's none, 2 for a bad file or option, and 3 if the
 output couldn't be written.
 
-On four cores, 8 holes on a grid of 10,000 take under 2 seconds to search, and give 600,000
-placements. Grids on grids are slowest: 100 holes on 900 take about 45 seconds.
+The time depends on how many placements there are. On four cores, 8 holes on a grid of 10,000 take
+about 5 seconds to find a million. Grids on grids are slowest: 100 holes on 900 take about 90
+seconds.
 
 ## What's proved
 
-For any two patterns and any tolerance, whenever the search finishes:
+These hold for any two patterns and any tolerance. They don't say that the program finishes.
+
+**Reading.** If a file is accepted, each line that isn't blank or a comment gives a hole with that
+line's numbers, and there are no other holes.
+
+**The search.**
 
 - A hole lines up exactly when the plate has one with the same center and a compatible size.
 - A placement never stretches or skews the bracket, and each hole's position is worked out exactly.
 - In each placement found, two or more holes line up, and no other hole overlaps or touches one of
   the plate's.
 - Every such placement is found exactly once, on either side, at any angle with a rational sine and
-  cosine. (No other angle can line up two whole-number centers. That fact isn't part of the proof.)
+  cosine.
+- No other angle or shift can line up two whole-number centers. The prover has no real numbers, so
+  this is proved of their digits: a placement that lines up two holes agrees with a rational one to
+  as many places as you like. How far rounding can move a real number's sums is written out in
+  src/proofs/any_angle.stet, and that part is only proved for fractions.
 - Each count of matches is right, and the placements are in order of it, most first.
+
+**The words for a placement, and for each of its holes.**
+
+- The side, the right angle or the cosine and sine, and the origin are exactly the placement's.
+- "Lines up with" names a plate hole that this hole matches.
+- "Drill" gives exactly where the hole lands, and there it's clear of the plate's holes. That's
+  true of the exact position. The decimals after "about" are each within half a thousandth of it.
+
+## What's checked on every run
+
+The program would crash, and not print a wrong answer, if one of these failed:
+
+- Ties are face up first, and then in order of their exact angles.
+- Reducing a fraction leaves no remainder. The proofs about printed fractions rely on this.
 
 ## What's only tested
 
-Reading the files and options; printing the results, including lowest terms, decimals and angles;
-the order of ties; the exit codes; and that the program finishes without a crash. The search is also
-compared with a slow model that tries every turn, and run on a plate of 10,000 holes.
+- That a valid file is accepted, and what's said about one that isn't; the options; the exit codes.
+- Putting the words above together into the list: the heading, `--top`, each entry's number and
+  count, and that each hole of the bracket gets its line.
+- The size of each drill, the degrees after "about", that fractions are in lowest terms, and that
+  decimals are given just when a position isn't whole.
+- That the program finishes without a crash.
+
+The tests run the command on drawn patterns of up to 12 and 36 holes, out to the ends of 64 bits.
+They read its text back, lay the bracket as described above, and check every line in arithmetic of
+their own (src/builder.tests). The placements are compared with a model that tries every pair of
+holes, and for centers from -10 to 10, with one that tries every turn. The built program is also run
+on a plate of 10,000 holes.
