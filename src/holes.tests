@@ -41,6 +41,10 @@ test "a comment that ends with CR alone doesn't swallow the holes after it" {
   expect Pattern.parse("0 0 4 # first\r\r\n9 0 4 # last\r").holes.size == 2
 }
 
+test "nor does one that ends with Unicode's line separator" {
+  expect Pattern.parse("0 0 4\n50 0 5 # right\u{2028}1 20 6\n") fails InvalidLine { number: 2, .. }
+}
+
 test "any holes read back as they were written" (holes: List<Hole>) {
   text = holes.map(hole => "{hole.center.x} {hole.center.y} {hole.diameter}").join("\n")
   if Set.of(holes.map(hole => hole.center)).size == holes.size {
