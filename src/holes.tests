@@ -45,6 +45,54 @@ test "nor does one that ends with Unicode's line separator" {
   expect Pattern.parse("0 0 4\n50 0 5 # right\u{2028}1 20 6\n") fails InvalidLine { number: 2, .. }
 }
 
+// Unicode's rules for breaking lines (UAX 14) start a new one after each of these.
+table Ending | text: Str {
+  lf         | "\n"
+  cr_lf      | "\r\n"
+  cr         | "\r"
+  line_tab   | "\u{b}"
+  form_feed  | "\u{c}"
+  next_line  | "\u{85}"
+  line       | "\u{2028}"
+  paragraph  | "\u{2029}"
+}
+
+// A line as an editor shows it.
+data Row { has_hole: Bool, has_comment: Bool, ending: Ending }
+
+fn expect_read_as_shown(rows: [Row]) {
+  var text = "", shown = List<Hole>()
+  for at, row in rows {
+    if row.has_hole {
+      text.add("{at} 0 4")
+      shown.push(hole(at, 0, 4))
+    }
+
+    if row.has_comment { text.add("# Ø4 – not 9 9 9") }
+    text.add(row.ending.text)
+  }
+
+  pattern = Pattern.parse(text) catch _ {
+    expect rows.any(row => row.ending is not :lf | :cr_lf)
+    return
+  }
+
+  expect pattern.holes == shown
+}
+
+test "a file has just the holes that an editor shows, or is refused for how a line ends" (
+  rows: List<Row>,
+) {
+  expect_read_as_shown(rows)
+}
+
+test "that's so for each way that a line can end before a hole" {
+  expect_read_as_shown([
+    Row { has_hole: each(false, true), has_comment: each(false, true), ending: each(Ending.all) },
+    Row { has_hole: true, has_comment: false, ending: :lf },
+  ])
+}
+
 test "any holes read back as they were written" (holes: List<Hole>) {
   text = holes.map(hole => "{hole.center.x} {hole.center.y} {hole.diameter}").join("\n")
   if Set.of(holes.map(hole => hole.center)).size == holes.size {
