@@ -30,5 +30,5 @@
 - Coordinates, and diameters in millionths, have to fit in 64 bits. Input is never rounded.
 - Placements with as many matches are listed face up first, and then by exact angle from 0 up to
   360. An angle just under 360 comes last, and is printed as "about 360.000".
-- Lines end with LF or CR LF. A comment that goes on after a CR alone is refused, as it may hide a
-  hole.
+- Lines end with LF or CR LF. A comment that goes on after any other line break (CR alone, a form
+  feed, a vertical tab, U+0085, U+2028 or U+2029) is refused, as it may hide a hole.

@@ -22,7 +22,7 @@ pub table Problem | message: Str {
   bad_coordinate  | "a coordinate must be a whole number that fits in 64 bits"
   bad_diameter    | "a diameter must be above 0 and below 9.2e12, with at most 6 decimal places"
   repeated_center | "an earlier line has a hole with the same center"
-  lone_return     | "a line must end with LF or CR LF, and not with CR alone"
+  odd_line_break  | "a line must end with LF or CR LF, and not with another kind of line break"
 }
 
 pub data InvalidLine { number: Int, problem: Problem }
@@ -52,6 +52,19 @@ fn parse_hole(line: Str) -> Hole {
   Hole { center: Point { x, y }, diameter }
 }
 
+// Returns true if the comment goes on after a character at which an editor may start a new line.
+fn may_hide_a_hole(comment: Str) -> Bool {
+  var is_on_new_line = false
+  for char in comment.chars {
+    if is_on_new_line and not char.is_space() { return true }
+    if char is '\r' | '\u{b}' | '\u{c}' | '\u{85}' | '\u{2028}' | '\u{2029}' {
+      is_on_new_line = true
+    }
+  }
+
+  false
+}
+
 // Reads a hole from each line, such as "10 -20 4.5". A # starts a comment.
 pub fn Pattern.parse(text: Str) -> Pattern {
   // No hole is dropped, and none is made up.
@@ -73,11 +86,10 @@ pub fn Pattern.parse(text: Str) -> Pattern {
   for index, line in text.trim_prefix("\u{feff}").lines() {
     invariant every hole in holes { centers.has(hole.center) }
 
-    // An editor may show a new line at a CR, but here its holes would be lost in the comment.
     number = index + 1
     (content, comment) = line.cut('#')
-    if comment is some(words) and words.trim_end().has('\r') {
-      fail InvalidLine { number, problem: :lone_return }
+    if comment is some(words) and may_hide_a_hole(words) {
+      fail InvalidLine { number, problem: :odd_line_break }
     }
 
     if content.is_blank() { continue }

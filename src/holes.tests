@@ -37,12 +37,17 @@ test "a center is used once, and blank lines count toward a line's number" {
 test "a comment that ends with CR alone doesn't swallow the holes after it" {
   expect Pattern.parse(
     each("# X Y D\r0 0 4\r9 0 4\r", "0 0 4 # first\r9 0 4\n")
-  ) fails InvalidLine { number: 1, problem: :lone_return }
+  ) fails InvalidLine { number: 1, problem: :odd_line_break }
   expect Pattern.parse("0 0 4 # first\r\r\n9 0 4 # last\r").holes.size == 2
 }
 
 test "nor does one that ends with Unicode's line separator" {
-  expect Pattern.parse("0 0 4\n50 0 5 # right\u{2028}1 20 6\n") fails InvalidLine { number: 2, .. }
+  expect Pattern.parse("0 0 4\n50 0 5 # right\u{2028}1 20 6\n") fails InvalidLine {
+    number: 2,
+    problem: :odd_line_break,
+  }
+
+  expect Pattern.parse("0 0 4 # first\u{2028}\n9 0 4").holes.size == 2
 }
 
 // Unicode's rules for breaking lines (UAX 14) start a new one after each of these.
