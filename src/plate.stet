@@ -24,39 +24,71 @@ pub spec fn meets(at: Position, diameter: Diameter, other: Hole) -> Bool {
     <= square((diameter.units + other.diameter.units) * at.over)
 }
 
-// The holes are sorted from left to right, so that a spot's neighbors can be found by bisection.
-pub type Plate { pub readonly holes: List<Hole>, widest: Length }
-  claim every j in 0..@holes.size {
-    every i in 0..j { @holes[i].center.x <= @holes[j].center.x }
+pub spec fn is_left_to_right(holes: [Hole]) -> Bool {
+  every j in 0..holes.size {
+    every i in 0..j { holes[i].center.x <= holes[j].center.x }
   }
-  claim every hole in @holes { hole.diameter <= @widest }
+}
+
+// Holes are kept from left to right, so that a spot's neighbors can be found by bisection.
+pub type Plate { pub readonly holes: List<Hole>, groups: List<Group> }
+  claim is_left_to_right(@holes)
   claim has_distinct_centers(@holes)
+  claim every hole in @holes {
+    any group in @groups { group.holes.has(hole) }
+  }
+  claim every group in @groups {
+    every hole in group.holes { @holes.has(hole) }
+  }
+
+// The plate's holes of about one size. A landing has to look as far as the widest hole could reach,
+// so with a single list, one wide hole would have it look at all the narrow ones.
+type Group { holes: List<Hole>, widest: Length }
+  claim is_left_to_right(@holes)
+  claim every hole in @holes { hole.diameter <= @widest }
 
 // Dividing a diameter's millionths by this gives its radius.
 const units_per_radius = 2_000_000
 
+// This goes up by one each time that the radius doubles.
+fn size_class(hole: Hole) -> Int { (hole.diameter.units / units_per_radius).bit_width() }
+
+fn left_to_right(holes: [Hole]) -> List<Hole> {
+  claim is_permutation(result, holes) and is_left_to_right(result)
+
+  holes.sorted_by(hole => (hole.center.x, hole.center.y))
+}
+
+fn Group.new(holes: [Hole]) -> Group {
+  claim is_permutation(result.holes, holes)
+
+  var widest: Length = 0
+  for hole in holes { widest = max(widest, hole.diameter) }
+  Group { holes: left_to_right(holes), widest }
+}
+
 pub fn Plate.new(pattern: Pattern) -> Plate {
   claim is_permutation(result.holes, pattern.holes)
 
-  var widest: Length = 0
-  for hole in pattern.holes { widest = max(widest, hole.diameter) }
-  Plate { holes: pattern.holes.sorted_by(hole => (hole.center.x, hole.center.y)), widest }
+  groups = pattern.holes.group_by(size_class).values().map(holes => Group.new(holes))
+  Plate { holes: left_to_right(pattern.holes), groups }
 }
 
 // Returns the holes whose centers are within this distance of the vertical line at x.
-pub fn Plate.strip(self, x: i128, distance: i128) -> [Hole] {
+pub fn strip(holes: [Hole], x: i128, distance: i128) -> [Hole] {
   require distance >= 0
-  claim every hole in @holes {
+  proved require is_left_to_right(holes)
+  claim every hole in holes {
     if x - distance <= hole.center.x <= x + distance { result.has(hole) }
   }
 
-  claim every hole in result { @holes.has(hole) }
-  claim has_distinct_centers(result)
+  claim every hole in result { holes.has(hole) }
+  claim if has_distinct_centers(holes) { has_distinct_centers(result) }
 
-  start = @holes.partition_point(hole => hole.center.x + distance < x)
-  end = @holes.partition_point(hole => hole.center.x - distance <= x)
-  prove every i in end..@holes.size { @holes[i].center.x - distance > x }
-  @holes[start..end]
+  start = holes.partition_point(hole => hole.center.x + distance < x)
+  end = holes.partition_point(hole => hole.center.x - distance <= x)
+  prove every i in end..holes.size { holes[i].center.x - distance > x }
+  holes[start..end]
 }
 
 pub fn are_compatible(a: Diameter, b: Diameter, tolerance: Tolerance) -> Bool {
@@ -78,8 +110,17 @@ fn would_meet(spot: Spot, diameter: Diameter, other: Hole) -> Bool {
 // centers, rounded down, are farther apart than this along either axis.
 fn reach(a: Length, b: Length) -> i128 { (i128(a.units) + b.units) / units_per_radius + 1 }
 
-pub fn Plate.landing(self, spot: Spot, diameter: Diameter, tolerance: Tolerance) -> Landing {
+// Judges a landing against just these holes. x and y are the spot's coordinates, rounded down.
+fn Group.landing(
+  self,
+  spot: Spot,
+  x: i128,
+  y: i128,
+  diameter: Diameter,
+  tolerance: Tolerance,
+) -> Landing {
   spec at = spot.position()
+  proved require is_floor(x, at.x, at.over) and is_floor(y, at.y, at.over)
   claim (result is :lines_up(_)) == any hole in @holes { is_match(at, diameter, tolerance, hole) }
   claim if result is :lines_up(hole) {
     @holes.has(hole) and is_match(at, diameter, tolerance, hole)
@@ -87,12 +128,9 @@ pub fn Plate.landing(self, spot: Spot, diameter: Diameter, tolerance: Tolerance)
 
   claim (result is :needs_drilling) == every hole in @holes { not meets(at, diameter, hole) }
 
-  x = floor(spot.numerator.x, spot.denominator)
-  y = floor(spot.numerator.y, spot.denominator)
-
   longest_reach = reach(diameter, @widest)
   var meets_a_hole = false
-  nearby = @strip(x, longest_reach)
+  nearby = strip(@holes, x, longest_reach)
   prove every hole in @holes {
     if meets(at, diameter, hole) {
       nearby.has(hole) and y - longest_reach <= hole.center.y <= y + longest_reach
@@ -122,6 +160,29 @@ pub fn Plate.landing(self, spot: Spot, diameter: Diameter, tolerance: Tolerance)
     }
 
     meets_a_hole = meets_a_hole or would_meet(spot, diameter, hole)
+  }
+
+  if meets_a_hole { :breaks_in } else { :needs_drilling }
+}
+
+pub fn Plate.landing(self, spot: Spot, diameter: Diameter, tolerance: Tolerance) -> Landing {
+  spec at = spot.position()
+  claim (result is :lines_up(_)) == any hole in @holes { is_match(at, diameter, tolerance, hole) }
+  claim if result is :lines_up(hole) {
+    @holes.has(hole) and is_match(at, diameter, tolerance, hole)
+  }
+
+  claim (result is :needs_drilling) == every hole in @holes { not meets(at, diameter, hole) }
+
+  x = floor(spot.numerator.x, spot.denominator)
+  y = floor(spot.numerator.y, spot.denominator)
+  var meets_a_hole = false
+  for group in @groups {
+    match group.landing(spot, x, y, diameter, tolerance) {
+      :lines_up(hole) => return :lines_up(hole)
+      :breaks_in => meets_a_hole = true
+      :needs_drilling => {}
+    }
   }
 
   if meets_a_hole { :breaks_in } else { :needs_drilling }

@@ -43,6 +43,7 @@ test "a wide hole is found beyond nearer ones, and one inside it breaks in" {
 
 test "a match holds even where the plate's holes overlap" {
   expect land("0 0 4\n1 0 4\n2 0 4", 1, 0, 4) is :lines_up(_)
+  expect land(each("0 0 40\n1 0 4", "1 0 4\n0 0 40"), 1, 0, 4) is :lines_up(_)
 }
 
 test "an empty plate needs drilling" { expect land("", 0, 0, 4) == :needs_drilling }

@@ -5,7 +5,7 @@ import parallel
 import ./exact { distance_squared, square, squared_distance }
 import ./holes { Hole, Pattern, Point, has_distinct_centers }
 import ./placement { Placement, Side }
-import ./plate { Landing, Plate, Tolerance, are_compatible, is_match, judged_alike, meets }
+import ./plate { Landing, Plate, Tolerance, are_compatible, is_match, judged_alike, meets, strip }
 
 part proofs/search
 
@@ -197,7 +197,7 @@ fn Job.fits_from(self, index: Index, p: Hole) -> List<Fit> {
   }
 
   var fits = List<Fit>()
-  nearby = @plate.strip(p.center.x, index.span)
+  nearby = strip(@plate.holes, p.center.x, index.span)
   prove every wanted: Placement {
     if @starts_on(wanted, p) { nearby.count(q => @goes_on_to(wanted, q)) == 1 }
   } by {
