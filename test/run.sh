@@ -24,6 +24,17 @@ expect_exit 0 "$PROGRAM" bracket plate
 expect_text out '2 placements.'
 expect_text out '(0, 21): drill 3 at (416/5, 563/5), about (83.200, 112.600)'
 
+# A pipe can only be read once, but it may be named as both files, as a plain file may.
+"$PROGRAM" bracket bracket > expected
+expect_exit 0 sh -c 'cat bracket | "$PROGRAM" /dev/stdin /dev/stdin'
+cmp out expected
+expect_exit 0 sh -c 'cat bracket | "$PROGRAM" /dev/stdin /dev/fd/0'
+cmp out expected
+
+# Two pipes are still two patterns.
+expect_exit 0 sh -c 'cat bracket | { cat plate | "$PROGRAM" /dev/fd/3 /dev/stdin; } 3<&0'
+expect_text out '(0, 0): lines up with (100, 100)'
+
 : > empty
 expect_exit 1 "$PROGRAM" bracket empty
 expect_text out 'No placements.'
