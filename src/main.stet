@@ -34,10 +34,18 @@ fn read_pattern(file: cli.File) -> Pattern {
   }
 }
 
+// A pipe that's named as both files would be empty when it was read again.
+fn is_one_pipe(options: Options) -> Bool {
+  (bracket, plate) = (options.bracket.path(), options.plate.path())
+  (io.is_same_file(bracket, plate) and io.stat(plate)?.kind == :pipe) catch e {
+    fail Failure.bad_input("{e.unquoted()}")
+  }
+}
+
 // Returns true if there's a placement.
 fn run(options: Options) -> Bool {
   bracket = read_pattern(options.bracket)
-  plate = Plate.new(read_pattern(options.plate))
+  plate = Plate.new(if is_one_pipe(options) { bracket } else { read_pattern(options.plate) })
   job = Job { bracket, plate, tolerance: options.tolerance }
   fits = job.fits()
   shown = fits.first_items(options.top else fits.size)
