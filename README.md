@@ -35,18 +35,19 @@ them, so for a center at 12.5 mm, write everything in tenths.
 | `--top N` | Prints only the best N placements. |
 
 It exits with 0 if there's a placement, 1 if there's none, 2 for a bad file or option, and 3 if the
-output couldn't be written.
+output couldn't be written. If its reader goes away, as with `| head`, it exits with 141.
 
-The time depends on how many placements there are. On four cores, 8 holes on a grid of 10,000 take
-about 5 seconds to find a million. Grids on grids are slowest: 100 holes on 900 take about 90
-seconds.
+On four cores, 8 holes on a grid of 10,000 take about 2 seconds and 230 MB to find half a million
+placements. Grids on grids are slow: 100 holes on 900 take about a minute. `--top` only saves the
+printing. Name the part with fewer holes first, since every pair of the bracket's holes is kept in
+memory: a bracket of 10,000 holes can take minutes, or 7 GB.
 
 ## What's proved
 
 These hold for any two patterns and any tolerance. They don't say that the program finishes.
 
 **Reading.** If a file is accepted, each line that isn't blank or a comment gives a hole with that
-line's numbers, and there are no other holes.
+line's numbers, and there are no other holes. A line here is one that ends with LF or CR LF.
 
 **The search.**
 
@@ -79,6 +80,8 @@ The program would crash, and not print a wrong answer, if one of these failed:
 ## What's only tested
 
 - That a valid file is accepted, and what's said about one that isn't; the options; the exit codes.
+- That a comment is refused if another kind of line break could hide a hole in it.
+- That the search is given the bracket, the plate and the tolerance that you named.
 - Putting the words above together into the list: the heading, `--top`, each entry's number and
   count, and that each hole of the bracket gets its line.
 - The size of each drill, the degrees after "about", that fractions are in lowest terms, and that
@@ -89,4 +92,4 @@ The tests run the command on drawn patterns of up to 12 and 36 holes, out to the
 They read its text back, lay the bracket as described above, and check every line in arithmetic of
 their own (src/builder.tests). The placements are compared with a model that tries every pair of
 holes, and for centers from -10 to 10, with one that tries every turn. The built program is also run
-on a plate of 10,000 holes.
+on a plate of 10,000 holes, and timed with wide holes among them.
