@@ -1,42 +1,40 @@
 # Notes
 
 ## Open questions about the spec
-- **When are two placements distinct?** Here, when the side, the turn or the shift differs. So a
-  symmetric bracket is listed once for each way round, even over the same plate holes, since its
-  body may only fit one way. A square's four holes on the same square are listed eight times.
-- **Which sizes are compatible?** Here, equal diameters, unless the user allows a difference with
-  `--tolerance`.
-- **Does a new hole that only touches an existing one break into it?** Here it does, since no wall
-  would be left between them.
-- **Are three decimal places enough to drill from?** Walls are judged at the exact position. A hole
-  that's drilled at its "about" position may be off by about 0.0007, and lose a thinner wall. With
-  the bracket `0 0 1`, `13 0 2`, `0 20 3` and the plate `0 0 1`, `5 12 2`, `-23 8 6.097`, the exact
-  position is clear, but "about (-18.462, 7.692)" overlaps the last hole. An option for the thinnest
-  wall allowed would settle this and the question above.
-- **May two new holes overlap each other?** Here they may, as a keyhole in the bracket needs them
-  to. But if one end of a keyhole lines up, the other would break into it, and that's rejected.
-- **Does a plate hole still count if another overlaps it?** Here it does, even if it's wholly inside
-  a wider one, where a bolt has nothing to hold. Such a file could be refused instead.
-- **Can a bracket have thousands of holes?** Here it's taken to be small. All of its pairs are
-  indexed, so memory grows as the square of its size, and swapping the two files can be costly.
+None. The owner settled the earlier ones, and the answers are among the rules below.
 
 ## Rules that must always hold
 1. A hole that's said to line up has exactly the center of a plate hole, and a compatible size.
 2. Drilling where I'm told makes the bracket fit: a placement never stretches or skews it.
 3. No hole that I'm told to drill breaks into one that's in the plate.
-4. No placement with two or more matches is missed, on either side, unless it breaks rule 3.
-5. No placement is listed twice.
-6. The placements with the most matches come first.
+4. No hole that I'm told to drill leaves the plate, touches a no-drill area, or leaves less than the
+   wall to the outline, an area or one of the plate's holes.
+5. No placement with two or more matches is missed, on either side, unless it breaks rule 3 or 4.
+6. No placement is listed twice.
+7. The placements with the most matches come first.
+8. Those listed and those counted as left out add up to the list with no shapes and no wall, and
+   those listed keep that list's order and wording.
+9. With no shapes and no wall, nothing is left out but by rule 3, and there's no "Left out" line.
 
 ## Other rules that a user would notice
+- Two placements are distinct if the side, the turn or the shift differs. So a symmetric bracket is
+  listed once for each way round: a square's four holes on the same square are listed eight times.
 - A bracket hole that's centered on a plate hole of an incompatible size would have to be drilled,
   so it breaks in, and the placement is rejected.
-- Holes in one file may overlap, as in a keyhole, but two with the same center are refused.
-- Neither part has an outline, so a hole to drill may lie beyond the plate's edge.
+- Two new holes may overlap each other, as a keyhole in the bracket needs them to. But if one end of
+  a keyhole lines up, the other would break into it, and that's rejected.
+- Holes in one file may overlap, but two with the same center are refused. A plate hole can line up
+  even if it's wholly inside a wider one.
+- The wall is also needed between a new hole and a plate hole that lines up in that placement.
 - A file with fewer than two holes is valid, and gives no placements.
-- Coordinates, and diameters in millionths, have to fit in 64 bits. Input is never rounded.
+- Coordinates, and diameters and the wall in millionths, have to fit in 64 bits. Input is never
+  rounded.
+- The words `outline`, `nodrill`, `circle` and `polygon` are in lower case.
+- A polygon that ends with its first corner again is refused, for a repeated corner.
+- A refusal names the first line that's wrong in itself. Only if there's none does it name the first
+  hole that's outside the outline.
 - Placements with as many matches are listed face up first, and then by exact angle from 0 up to
   360. An angle just under 360 comes last, and is printed as "about 360.000".
-- Lines end with LF or CR LF. A comment that goes on after any other line break (CR alone, a form
-  feed, a vertical tab, U+0085, U+2028 or U+2029) is refused, as it may hide a hole.
+- Lines end with LF or CR LF. A comment or a shape that goes on after any other line break (CR alone,
+  a form feed, a vertical tab, U+0085, U+2028 or U+2029) is refused, as it may hide a hole.
 - A pipe that's named as both files is read once, and its pattern is laid over itself.
