@@ -85,6 +85,14 @@ pub fn Spot.is_at(self, point: Point) -> Bool {
   @numerator == target
 }
 
+// Returns the step from the point to the spot.
+pub fn Spot.offset_from(self, point: Point) -> Spot {
+  Spot {
+    numerator: @numerator.sub(Vector.to(point).scaled(@denominator)),
+    denominator: @denominator,
+  }
+}
+
 pub spec fn is_floor(whole: Int, numerator: Int, over: Int) -> Bool {
   whole * over <= numerator < (whole + 1) * over
 }

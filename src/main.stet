@@ -1,13 +1,15 @@
-// holematch BRACKET PLATE [--tolerance LENGTH] [--top N]
+// holematch BRACKET PLATE [--tolerance LENGTH] [--wall LENGTH] [--top N]
 //
 // Reads the two patterns, searches, and prints the placements.
 import cli
 import io
 import system
 import ./holes { InvalidLine, Pattern }
+import ./limits { Listing, listing }
 import ./plate { Plate, Tolerance }
 import ./report
 import ./search { Job }
+import ./wall { Wall }
 
 // Lists every way to lay a bracket on a plate so that two or more holes line up.
 // Each file has a line "X Y DIAMETER" for each hole.
@@ -15,13 +17,18 @@ data Options {
   bracket: cli.File,         // the holes of the part that's moved
   plate: cli.File,           // the holes of the part that stays still, and may be drilled
   tolerance: Tolerance = 0,  // how much the diameters of matching holes may differ
+  wall: Wall = 0,            // the least metal to leave around a new hole
   top: Count?,               // print only the best N placements
 }
 
 type Count = Int where it >= 1, "must be 1 or more"
 
 Options is cli.Cli {
-  bracket as "BRACKET", plate as "PLATE", tolerance as "--tolerance LENGTH", top as "--top N"
+  bracket as "BRACKET",
+  plate as "PLATE",
+  tolerance as "--tolerance LENGTH",
+  wall as "--wall LENGTH",
+  top as "--top N"
 }
 
 // Each case holds the message for the user.
@@ -46,11 +53,12 @@ fn is_one_pipe(options: Options) -> Bool {
 fn run(options: Options) -> Bool {
   bracket = read_pattern(options.bracket)
   plate = Plate.new(if is_one_pipe(options) { bracket } else { read_pattern(options.plate) })
-  job = Job { bracket, plate, tolerance: options.tolerance }
-  fits = job.fits()
+  job = Job { bracket, plate, tolerance: options.tolerance, wall: options.wall }
+  Listing { fits, left_out } = listing(job)
   shown = fits.first_items(options.top else fits.size)
   io.with_stdout(add => {
     add(report.heading(fits.size, shown.size))
+    add(report.left_out_line(left_out))
     for at, fit in shown { add(report.entry(at + 1, fit, job)) }
   }) catch e {
     fail Failure.write_failed("the output is incomplete: {e.text()}")

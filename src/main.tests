@@ -55,6 +55,36 @@ test "--tolerance lets sizes differ by that much" with scenarios {
   })
 }
 
+test "--wall leaves out what's too near a hole, and the heading goes by the rest" with scenarios {
+  with_tool(() => {
+    // Face up, the third hole is 20 from the first and 10 from the last, less their radii.
+    write_file("plate", "0 0 4\n50 0 5\n0 30 1\n")
+    expect run_command("bracket plate --wall 8") == run_command("bracket plate")
+
+    result = run_command("bracket plate --wall 8.000001")
+    expect result.exit_code == 0 and result.stdout.starts_with("""
+      1 placement.
+      Left out: 0 by the outline, 0 by no-drill areas, 1 by walls to holes.
+
+      1. 2 of 3 holes line up
+        flipped, turned 180 degrees
+      """)
+
+    expect run_command("bracket plate --wall 16.5") == result
+    expect run_command("bracket plate --wall 16.500001") == CommandResult {
+      exit_code: 1,
+      stdout: "No placements.\nLeft out: 0 by the outline, 0 by no-drill areas, 2 by walls to holes.\n",
+    }
+  })
+}
+
+test "--wall is written as --tolerance is" with scenarios {
+  with_tool(() => {
+    result = run_command("bracket plate --wall={each("-1", "x", "0.0000001", "1e13")}")
+    expect result.exit_code == 2 and result.stdout == ""
+  })
+}
+
 test "an option's value is checked" with scenarios {
   with_tool(() => {
     option = each("--top 0", "--top x", "--tolerance=-1", "--tolerance 0.0000001")

@@ -1,7 +1,8 @@
 // What one of the bracket's holes finds when it lands on the plate.
 import big { Integer }
 import ./exact { Position, Spot, Vector, floor, is_floor, square }
-import ./holes { Diameter, Hole, Length, Pattern, has_distinct_centers }
+import ./holes { Diameter, Hole, Length, Pattern, has_distinct_centers, units_per_radius }
+import ./wall { NewHole }
 
 part proofs/plate
 
@@ -46,9 +47,6 @@ pub type Plate { pub readonly holes: List<Hole>, groups: List<Group> }
 type Group { holes: List<Hole>, widest: Length }
   claim is_left_to_right(@holes)
   claim every hole in @holes { hole.diameter <= @widest }
-
-// Dividing a diameter's millionths by this gives its radius.
-const units_per_radius = 2_000_000
 
 // This goes up by one each time that the radius doubles.
 fn size_class(hole: Hole) -> Int { (hole.diameter.units / units_per_radius).bit_width() }
@@ -186,4 +184,13 @@ pub fn Plate.landing(self, spot: Spot, diameter: Diameter, tolerance: Tolerance)
   }
 
   if meets_a_hole { :breaks_in } else { :needs_drilling }
+}
+
+fn Group.has_walls_for(self, new_hole: NewHole) -> Bool {
+  strip(@holes, new_hole.x, new_hole.reach(@widest)).all(hole => new_hole.is_outside(hole))
+}
+
+// Returns true if the new hole leaves its wall to each of the plate's holes.
+pub fn Plate.has_walls_for(self, new_hole: NewHole) -> Bool {
+  @groups.all(group => group.has_walls_for(new_hole))
 }

@@ -1,6 +1,7 @@
 // The text that tells the builder how to lay the bracket, and where to drill.
 import ./exact { Position, Spot }
 import ./holes { Diameter, Hole, Point }
+import ./limits { LeftOut }
 import ./numbers { fraction, rounded, says_exactly, says_nearly }
 import ./placement { Placement }
 import ./plate { is_match }
@@ -123,6 +124,14 @@ pub fn heading(found: Int, shown: Int) -> Text {
   if found == 0 { return "No placements.\n" }
   total = found.with_noun("placement", "placements")
   if shown == found { "{total}.\n" } else { "The best {shown.with_commas()} of {total}.\n" }
+}
+
+// Says why placements were left out, or nothing if none was.
+pub fn left_out_line(counts: LeftOut) -> Text {
+  if counts == LeftOut {} { return "" }
+  "Left out: {counts.outline.with_commas()} by the outline, "
+    + "{counts.no_drill.with_commas()} by no-drill areas, "
+    + "{counts.thin_wall.with_commas()} by walls to holes.\n"
 }
 
 pub fn entry(number: Int, fit: Fit, job: Job) -> Text {

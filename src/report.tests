@@ -12,6 +12,11 @@ expect heading(1, 1) == "1 placement.\n"
 expect heading(1200, 1200) == "1,200 placements.\n"
 expect heading(1200, 3) == "The best 3 of 1,200 placements.\n"
 
+expect left_out_line(LeftOut {}) == ""
+
+expect left_out_line(LeftOut { outline: 1360, thin_wall: 12 })
+  == "Left out: 1,360 by the outline, 0 by no-drill areas, 12 by walls to holes.\n"
+
 test "a position between whole numbers is given exactly, and as a decimal" {
   expect entries("0 0 4\n50 0 5\n0 21 3.25", "100 100 4\n130 140 5")[0] == """
 

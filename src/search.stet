@@ -6,10 +6,11 @@ import ./exact { distance_squared, square, squared_distance }
 import ./holes { Hole, Pattern, Point, has_distinct_centers }
 import ./placement { Placement, Side }
 import ./plate { Landing, Plate, Tolerance, are_compatible, is_match, judged_alike, meets, strip }
+import ./wall { Wall }
 
 part proofs/search
 
-pub data Job { bracket: Pattern, plate: Plate, tolerance: Tolerance }
+pub data Job { bracket: Pattern, plate: Plate, tolerance: Tolerance, wall: Wall = 0 }
 
 // A usable placement, and how many holes line up. There can be millions, so the landings aren't
 // kept, and are worked out again for the fits that are printed.
