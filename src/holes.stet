@@ -1,4 +1,5 @@
-// A pattern of holes, and the text that describes one.
+// A part's holes and shapes, and the text that describes them.
+import ./shapes { Shape }
 
 pub data Point { x: Int, y: Int }
 
@@ -11,7 +12,12 @@ pub const units_per_radius = 2_000_000
 
 pub data Hole { center: Point, diameter: Diameter }
 
-pub type Pattern { pub readonly holes: List<Hole> }
+// With no outline, the part is endless.
+pub type Pattern {
+  pub readonly holes: List<Hole>,
+  pub readonly outline: Shape?,
+  pub readonly no_drill: List<Shape>,
+}
   claim has_distinct_centers(@holes)
 
 pub spec fn has_distinct_centers(holes: [Hole]) -> Bool {
@@ -26,6 +32,10 @@ pub table Problem | message: Str {
   bad_diameter    | "a diameter must be above 0 and below 9.2e12, with at most 6 decimal places"
   repeated_center | "an earlier line has a hole with the same center"
   odd_line_break  | "a line must end with LF or CR LF, and not with another kind of line break"
+  unknown_shape   | "expected a shape, which is circle X Y DIAMETER"
+  circle_fields   | "expected X Y DIAMETER after circle"
+  second_outline  | "an earlier line has an outline, and a file can only have one"
+  outside_outline | "the hole's center is outside the outline"
 }
 
 pub data InvalidLine { number: Int, problem: Problem }
@@ -43,16 +53,36 @@ pub spec fn describes(content: Str, hole: Hole) -> Bool {
     }
 }
 
-fn parse_hole(line: Str) -> Hole {
-  claim if succeeds { describes(line, result) }
+type Item = hole(Hole) | outline(Shape) | no_drill(Shape)
 
-  words = line.words().list()
-  [x_text, y_text, diameter_text] = words else fail Problem.wrong_fields
+fn parse_point(x_text: Str, y_text: Str) -> Point {
   x = x_text.to_int() else fail Problem.bad_coordinate
   y = y_text.to_int() else fail Problem.bad_coordinate
+  Point { x, y }
+}
+
+fn parse_circle(words: [Str], if_miscounted: Problem) -> Hole {
+  [x_text, y_text, diameter_text] = words else fail if_miscounted
+  center = parse_point(x_text, y_text)
   length = Length.read(diameter_text) else fail Problem.bad_diameter
   diameter = Diameter.of(length) else fail Problem.bad_diameter
-  Hole { center: Point { x, y }, diameter }
+  Hole { center, diameter }
+}
+
+fn parse_shape(words: [Str]) -> Shape {
+  match words {
+    ["circle", ..] => :circle(parse_circle(words[1..], :circle_fields))
+    else => fail Problem.unknown_shape
+  }
+}
+
+fn parse_item(content: Str) -> Item {
+  words = content.words().list()
+  match words {
+    ["outline", ..] => :outline(parse_shape(words[1..]))
+    ["nodrill", ..] => :no_drill(parse_shape(words[1..]))
+    else => :hole(parse_circle(words, :wrong_fields))
+  }
 }
 
 // Returns true if the comment goes on after a character at which an editor may start a new line.
@@ -68,7 +98,8 @@ fn may_hide_a_hole(comment: Str) -> Bool {
   false
 }
 
-// Reads a hole from each line, such as "10 -20 4.5". A # starts a comment.
+// Reads a hole or a shape from each line, such as "10 -20 4.5" or "nodrill circle 50 50 12.5".
+// A # starts a comment.
 pub fn Pattern.parse(text: Str) -> Pattern {
   // No hole is dropped, and none is made up.
   spec lines = text.trim_prefix("\u{feff}").lines()
@@ -85,9 +116,10 @@ pub fn Pattern.parse(text: Str) -> Pattern {
     }
   }
 
-  var holes = List<Hole>(), centers = Set<Point>()
+  var holes = List<Hole>(), line_numbers = Map<Point, Int>()
+  var outline: Shape? = none, no_drill = List<Shape>()
   for index, line in text.trim_prefix("\u{feff}").lines() {
-    invariant every hole in holes { centers.has(hole.center) }
+    invariant every hole in holes { line_numbers.has(hole.center) }
 
     number = index + 1
     (content, comment) = line.cut('#')
@@ -96,11 +128,26 @@ pub fn Pattern.parse(text: Str) -> Pattern {
     }
 
     if content.is_blank() { continue }
-    hole = parse_hole(content) catch problem { fail InvalidLine { number, problem } }
-    if centers.has(hole.center) { fail InvalidLine { number, problem: :repeated_center } }
-    centers.add(hole.center)
-    holes.push(hole)
+    item = parse_item(content) catch problem { fail InvalidLine { number, problem } }
+    match take item {
+      :hole(hole) => {
+        if line_numbers.has(hole.center) { fail InvalidLine { number, problem: :repeated_center } }
+        line_numbers[hole.center] = number
+        holes.push(hole)
+      }
+      :outline(shape) => {
+        if outline is not none { fail InvalidLine { number, problem: :second_outline } }
+        outline = shape
+      }
+      :no_drill(shape) => no_drill.push(shape)
+    }
   }
 
-  Pattern { holes }
+  if outline is some(shape) {
+    for center, number in line_numbers {
+      if not shape.covers(center) { fail InvalidLine { number, problem: :outside_outline } }
+    }
+  }
+
+  Pattern { holes, outline, no_drill }
 }

@@ -110,3 +110,48 @@ test "any holes read back as they were written" (holes: List<Hole>) {
 test "any text is read or refused without a panic" (text: Text) {
   _ = Pattern.parse(text) catch _ { return }
 }
+
+test "shapes may be anywhere among the holes" {
+  pattern = Pattern.parse("nodrill circle 1 2 3\n0 0 4\n outline\tcircle 0 -1 9.5 # a disc\n1 0 4")
+  expect pattern.holes == [hole(0, 0, 4), hole(1, 0, 4)]
+  expect pattern.outline == :circle(hole(0, -1, 9.5))
+  expect pattern.no_drill == [:circle(hole(1, 2, 3))]
+}
+
+fn expect_refused(shape: Str, problem: Problem) {
+  _ = Pattern.parse("0 0 4\n{each("outline", "nodrill")} {shape}") catch e {
+    expect e == InvalidLine { number: 2, problem }
+    return
+  }
+
+  panic("'{shape}' was accepted")
+}
+
+test "a shape has to be a known one, with the right numbers" {
+  expect_refused(each("", "square 0 0 9", "Circle 0 0 9", "0 0 9"), :unknown_shape)
+}
+
+test "a circle takes the same numbers as a hole" {
+  (shape, problem) = each(
+    ("circle", Problem.circle_fields),
+    ("circle 0 0", Problem.circle_fields),
+    ("circle 0 0 9 9", Problem.circle_fields),
+    ("circle 0.5 0 9", Problem.bad_coordinate),
+    ("circle 0 0 0", Problem.bad_diameter),
+  )
+  expect_refused(shape, problem)
+}
+
+test "a file has one outline at most" {
+  expect Pattern.parse("outline circle 0 0 9\n\noutline circle 0 0 9") fails InvalidLine {
+    number: 3,
+    problem: :second_outline,
+  }
+}
+
+test "a center may be on the outline, but not outside it, wherever the outline is given" {
+  expect Pattern.parse("outline circle 0 0 10\n3 -4 1").holes.size == 1
+  expect Pattern.parse(
+    each("outline circle 0 0 9.999999\n3 -4 1\n9 9 1", "0 0 1\n3 -4 1\noutline circle 0 0 9.999999")
+  ) fails InvalidLine { number: 2, problem: :outside_outline }
+}

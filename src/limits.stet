@@ -23,7 +23,16 @@ fn new_holes(job: Job, placement: Placement) -> List<NewHole> {
 
 fn reason_to_leave_out(job: Job, placement: Placement) -> Reason? {
   holes = new_holes(job, placement)
-  if not holes.all(hole => job.plate.has_walls_for(hole)) { return :thin_wall }
+  if job.plate.outline is some(outline) and not holes.all(hole => outline.surrounds(hole)) {
+    return :outline
+  }
+
+  for area in job.plate.no_drill {
+    if not holes.all(hole => area.is_clear_of(hole)) { return :no_drill }
+  }
+
+  // The search has already left out the holes that would touch one of the plate's.
+  if job.wall > 0 and not holes.all(hole => job.plate.has_walls_for(hole)) { return :thin_wall }
   none
 }
 
@@ -45,6 +54,9 @@ fn sift(job: Job, take fits: List<Fit>) -> Listing {
 // Returns the fits that are within the limits, in the search's order.
 pub fn listing(job: Job) -> Listing {
   fits = job.fits()
-  if job.wall == 0 { return Listing { fits, left_out: LeftOut {} } }
+  if job.plate.outline is none and job.plate.no_drill.is_empty() and job.wall == 0 {
+    return Listing { fits, left_out: LeftOut {} }
+  }
+
   sift(job, fits)
 }

@@ -35,3 +35,42 @@ test "holes that line up need no wall, and nor do two new ones" {
 test "the widest wall doesn't overflow" {
   expect tally(bracket, pair, wall: 9223372036854.775807) == [0, 0, 0, 2]
 }
+
+test "a hole may come as near to a round outline as the wall, but never touch it" {
+  // One hole's center is 10 from the circle's, and the other's is 50.
+  expect tally(bracket, pair + "outline circle 10 30 106.000001") == [2, 0, 0, 0]
+  expect tally(bracket, pair + "outline circle 10 30 106") == [1, 1, 0, 0]
+  expect tally(bracket, pair + "outline circle 10 30 110", wall: 2) == [2, 0, 0, 0]
+  expect tally(bracket, pair + "outline circle 10 30 110", wall: 2.000001) == [1, 1, 0, 0]
+}
+
+test "a hole at the middle of a round outline still has to fit in it" {
+  expect tally(bracket, pair + "outline circle 10 20 60", wall: 100) == [0, 2, 0, 0]
+}
+
+test "a hole may come as near to a round area as the wall, but never touch it" {
+  expect tally(bracket, pair + "nodrill circle 13 24 3.999999") == [2, 0, 0, 0]
+  expect tally(bracket, pair + "nodrill circle 13 24 4") == [1, 0, 1, 0]
+  expect tally(bracket, pair + "nodrill circle 13 24 2", wall: 1) == [2, 0, 0, 0]
+  expect tally(bracket, pair + "nodrill circle 13 24 2", wall: 1.000001) == [1, 0, 1, 0]
+  expect tally(bracket, pair + "nodrill circle 10 20 {each(1, 30)}") == [1, 0, 1, 0]
+}
+
+test "holes that line up may be in an area, or on the outline" {
+  expect tally(pair, pair + "nodrill circle 0 0 100\noutline circle 15 0 30", wall: 1)
+    == [2, 0, 0, 0]
+}
+
+test "a placement is counted under the first reason that any of its holes fails" {
+  // The first hole to drill is too near a hole, the second is in an area, and the third is far off.
+  moved = bracket + "20 20 1\n15 60 1"
+  (thin, areas) =
+    (pair + "10 24 1\n10 -24 1\n", "nodrill circle 20 20 1\nnodrill circle 20 -20 1\n")
+  expect tally(moved, thin, wall: 1) == [0, 0, 0, 2]
+  expect tally(moved, thin + areas, wall: 1) == [0, 0, 2, 0]
+  expect tally(moved, thin + areas + "outline circle 15 0 100", wall: 1) == [0, 2, 0, 0]
+}
+
+test "the bracket's shapes have no effect" {
+  expect tally(bracket + "outline circle 15 5 32\nnodrill circle 10 0 100", pair) == [2, 0, 0, 0]
+}

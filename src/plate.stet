@@ -2,6 +2,7 @@
 import big { Integer }
 import ./exact { Position, Spot, Vector, floor, is_floor, square }
 import ./holes { Diameter, Hole, Length, Pattern, has_distinct_centers, units_per_radius }
+import ./shapes { Shape }
 import ./wall { NewHole }
 
 part proofs/plate
@@ -32,7 +33,12 @@ pub spec fn is_left_to_right(holes: [Hole]) -> Bool {
 }
 
 // Holes are kept from left to right, so that a spot's neighbors can be found by bisection.
-pub type Plate { pub readonly holes: List<Hole>, groups: List<Group> }
+pub type Plate {
+  pub readonly holes: List<Hole>,
+  pub readonly outline: Shape?,
+  pub readonly no_drill: List<Shape>,
+  groups: List<Group>,
+}
   claim is_left_to_right(@holes)
   claim has_distinct_centers(@holes)
   claim every hole in @holes {
@@ -69,7 +75,12 @@ pub fn Plate.new(pattern: Pattern) -> Plate {
   claim is_permutation(result.holes, pattern.holes)
 
   groups = pattern.holes.group_by(size_class).values().map(holes => Group.new(holes))
-  Plate { holes: left_to_right(pattern.holes), groups }
+  Plate {
+    holes: left_to_right(pattern.holes),
+    outline: pattern.outline,
+    no_drill: pattern.no_drill,
+    groups,
+  }
 }
 
 // Returns the holes whose centers are within this distance of the vertical line at x.

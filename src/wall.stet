@@ -51,3 +51,10 @@ pub fn NewHole.is_outside(self, circle: Hole) -> Bool {
   if center.y + reach < @y or center.y - reach > @y { return true }
   @clears(@spot.offset_from(center), circle.diameter)
 }
+
+pub fn NewHole.is_inside(self, circle: Hole) -> Bool {
+  room = circle.diameter.units - @width()
+  if room < 0 { return false }
+  order = compare_with_radius(@spot.offset_from(circle.center), room)
+  order < 0 or (order == 0 and @wall > 0)
+}
