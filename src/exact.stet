@@ -61,6 +61,10 @@ pub fn squared_distance(a: Point, b: Point) -> Integer {
 // A point whose coordinates are fractions, which need not be in lowest terms.
 pub data Spot { numerator: Vector, denominator: Integer } where denominator.sign() > 0
 
+pub fn Spot.at(point: Point) -> Spot {
+  Spot { numerator: Vector.to(point), denominator: Integer.from_int(1) }
+}
+
 // A spot as the claims see it: the point (x / over, y / over).
 pub spec data Position { x: Int, y: Int, over: Int }
 

@@ -34,6 +34,9 @@ pub table Problem | message: Str {
   odd_line_break  | "a line must end with LF or CR LF, and not with another kind of line break"
   unknown_shape   | "expected a shape, which is circle X Y DIAMETER"
   circle_fields   | "expected X Y DIAMETER after circle"
+  polygon_fields  | "expected an X and a Y for each of three or more corners after polygon"
+  repeated_corner | "the polygon has a repeated corner"
+  tangled_sides   | "the polygon's sides cross or touch"
   second_outline  | "an earlier line has an outline, and a file can only have one"
   outside_outline | "the hole's center is outside the outline"
 }

@@ -1,0 +1,46 @@
+// A polygon whose sides neither cross nor touch, and what's inside it.
+import ./exact { Spot }
+import ./holes { Point, Problem }
+import ./segment { Segment }
+
+// Each side starts at its corner and ends at the next, and the last ends at the first corner.
+pub type Polygon { pub readonly sides: List<Segment> }
+
+// Returns true if sides have more in common than the corners that neighbors share.
+fn is_tangled(sides: [Segment]) -> Bool {
+  for at, side in sides {
+    next = sides[(at + 1) % sides.size]
+    if side.has(next.to) or next.has(side.from) { return true }
+
+    // The last side is the first one's other neighbor.
+    end = if at == 0 { sides.size - 1 } else { sides.size }
+    for other in at + 2..end {
+      if side.meets(sides[other]) { return true }
+    }
+  }
+
+  false
+}
+
+pub fn Polygon.new(corners: [Point]) -> Polygon {
+  if corners.size < 3 { fail Problem.polygon_fields }
+  if Set.of(corners).size < corners.size { fail Problem.repeated_corner }
+  sides = List.filled_by(corners.size, at => Segment {
+    from: corners[at],
+    to: corners[(at + 1) % corners.size],
+  })
+
+  if is_tangled(sides) { fail Problem.tangled_sides }
+  Polygon { sides }
+}
+
+// A ray from inside a polygon crosses an odd number of its sides. For a spot that's on a side, this
+// may say either. x and y are the spot's coordinates, rounded down.
+fn Polygon.encloses(self, spot: Spot, x: i128, y: i128) -> Bool {
+  @sides.count(side => side.crosses_ray(spot, x, y)) % 2 == 1
+}
+
+// Returns true if the point is inside the polygon, or on a side.
+pub fn Polygon.covers(self, point: Point) -> Bool {
+  @encloses(Spot.at(point), point.x, point.y) or @sides.any(side => side.has(point))
+}

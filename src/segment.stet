@@ -1,0 +1,48 @@
+// One straight side of a polygon.
+import ./exact { Spot, Vector }
+import ./holes { Point }
+
+// The smallest upright rectangle around something.
+pub data Bounds { left: Int, right: Int, bottom: Int, top: Int }
+
+fn Bounds.overlaps(self, other: Bounds) -> Bool {
+  @left <= other.right and other.left <= @right and @bottom <= other.top and other.bottom <= @top
+}
+
+pub data Segment { from: Point, to: Point }
+
+pub fn Segment.bounds(self) -> Bounds {
+  Bounds {
+    left: min(@from.x, @to.x),
+    right: max(@from.x, @to.x),
+    bottom: min(@from.y, @to.y),
+    top: max(@from.y, @to.y),
+  }
+}
+
+fn Segment.step(self) -> Vector { Vector.to(@to).sub(Vector.to(@from)) }
+
+// Returns 1 if the spot is to the left of the segment's line, -1 if it's to the right, and 0 on it.
+fn Segment.side_of(self, spot: Spot) -> Int {
+  @step().cross(spot.offset_from(@from).numerator).sign()
+}
+
+fn Segment.reaches_line_of(self, other: Segment) -> Bool {
+  other.side_of(Spot.at(@from)) * other.side_of(Spot.at(@to)) <= 0
+}
+
+// Returns true if the segments have a point in common.
+pub fn Segment.meets(self, other: Segment) -> Bool {
+  @bounds().overlaps(other.bounds()) and @reaches_line_of(other) and other.reaches_line_of(self)
+}
+
+pub fn Segment.has(self, point: Point) -> Bool { @meets(Segment { from: point, to: point }) }
+
+// Returns true if the segment crosses a ray that goes right from the spot. An end that's level with
+// the ray counts as below it. x and y are the spot's coordinates, rounded down.
+pub fn Segment.crosses_ray(self, spot: Spot, x: i128, y: i128) -> Bool {
+  if (@from.y <= y) == (@to.y <= y) { return false }
+  if @from.x > x and @to.x > x { return true }
+  if @from.x <= x and @to.x <= x { return false }
+  @side_of(spot) == if @from.y < @to.y { 1 } else { -1 }
+}
