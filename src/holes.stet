@@ -1,4 +1,5 @@
 // A part's holes and shapes, and the text that describes them.
+import ./polygon { Polygon }
 import ./shapes { Shape }
 
 pub data Point { x: Int, y: Int }
@@ -32,7 +33,7 @@ pub table Problem | message: Str {
   bad_diameter    | "a diameter must be above 0 and below 9.2e12, with at most 6 decimal places"
   repeated_center | "an earlier line has a hole with the same center"
   odd_line_break  | "a line must end with LF or CR LF, and not with another kind of line break"
-  unknown_shape   | "expected a shape, which is circle X Y DIAMETER"
+  unknown_shape   | "expected a shape, which is circle or polygon"
   circle_fields   | "expected X Y DIAMETER after circle"
   polygon_fields  | "expected an X and a Y for each of three or more corners after polygon"
   repeated_corner | "the polygon has a repeated corner"
@@ -72,9 +73,17 @@ fn parse_circle(words: [Str], if_miscounted: Problem) -> Hole {
   Hole { center, diameter }
 }
 
+fn parse_polygon(words: [Str]) -> Polygon {
+  if words.size % 2 != 0 { fail Problem.polygon_fields }
+  var corners = List<Point>()
+  for at in 0..words.size / 2 { corners.push(parse_point(words[2 * at], words[2 * at + 1])) }
+  Polygon(corners)
+}
+
 fn parse_shape(words: [Str]) -> Shape {
   match words {
     ["circle", ..] => :circle(parse_circle(words[1..], :circle_fields))
+    ["polygon", ..] => :polygon(parse_polygon(words[1..]))
     else => fail Problem.unknown_shape
   }
 }
@@ -88,10 +97,10 @@ fn parse_item(content: Str) -> Item {
   }
 }
 
-// Returns true if the comment goes on after a character at which an editor may start a new line.
-fn may_hide_a_hole(comment: Str) -> Bool {
+// Returns true if the text goes on after a character at which an editor may start a new line.
+fn may_hide_a_hole(text: Str) -> Bool {
   var is_on_new_line = false
-  for char in comment.chars {
+  for char in text.chars {
     if is_on_new_line and not char.is_space() { return true }
     if char is '\r' | '\u{b}' | '\u{c}' | '\u{85}' | '\u{2028}' | '\u{2029}' {
       is_on_new_line = true
@@ -132,6 +141,12 @@ pub fn Pattern.parse(text: Str) -> Pattern {
 
     if content.is_blank() { continue }
     item = parse_item(content) catch problem { fail InvalidLine { number, problem } }
+
+    // A polygon would take the numbers of the holes after it as more corners.
+    if item is not :hole(_) and may_hide_a_hole(content.trim()) {
+      fail InvalidLine { number, problem: :odd_line_break }
+    }
+
     match take item {
       :hole(hole) => {
         if line_numbers.has(hole.center) { fail InvalidLine { number, problem: :repeated_center } }

@@ -155,3 +155,32 @@ test "a center may be on the outline, but not outside it, wherever the outline i
     each("outline circle 0 0 9.999999\n3 -4 1\n9 9 1", "0 0 1\n3 -4 1\noutline circle 0 0 9.999999")
   ) fails InvalidLine { number: 2, problem: :outside_outline }
 }
+
+test "a polygon takes three or more pairs of whole numbers, and isn't tangled" {
+  (numbers, problem) = each(
+    ("", Problem.polygon_fields),
+    ("0 0  9 0", Problem.polygon_fields),
+    ("0 0  9 0  0 9  5", Problem.polygon_fields),
+    ("0 0  9 0  0 9.5", Problem.bad_coordinate),
+    ("0 0  9 0  0 9  0 0", Problem.repeated_corner),
+    ("0 0  9 9  9 0  0 9", Problem.tangled_sides),
+  )
+  expect_refused("polygon {numbers}", problem)
+}
+
+test "a polygon doesn't take the holes after an odd line break as corners" {
+  ending = each("\r", "\u{b}", "\u{c}")
+  expect Pattern.parse(
+    "nodrill polygon 0 0  50 0  50 50{ending}40 60 30{ending}70 0 40\n"
+  ) fails InvalidLine { number: 1, .. }
+  expect Pattern.parse("\rnodrill polygon 0 0  50 0  50 50\r\r\n9 9 1").holes.size == 1
+}
+
+test "a center may be on a polygon's side or corner, but not in its hollow" {
+  outline = "outline polygon 0 0  60 0  60 30  20 30  20 60  0 60\n"
+  expect Pattern.parse(outline + "0 0 1\n40 30 1\n20 30 1\n20 45 1\n5 30 1").holes.size == 5
+  expect Pattern.parse(outline + each("21 31 1", "61 30 1", "-1 30 1")) fails InvalidLine {
+    number: 2,
+    problem: :outside_outline,
+  }
+}

@@ -74,3 +74,23 @@ test "a placement is counted under the first reason that any of its holes fails"
 test "the bracket's shapes have no effect" {
   expect tally(bracket + "outline circle 15 5 32\nnodrill circle 10 0 100", pair) == [2, 0, 0, 0]
 }
+
+test "the gap to a polygon is to its nearest side or corner, either way round" {
+  // Each of these is 10 from (10, 20): a level side, a sloping one, and a corner.
+  corners =
+    each("0 30  20 30  10 40", "10 40  20 30  0 30", "20 25  12 31  30 40", "16 28  40 30  20 50")
+  expect tally(bracket, pair + "nodrill polygon {corners}", wall: 7) == [2, 0, 0, 0]
+  expect tally(bracket, pair + "nodrill polygon {corners}", wall: 7.000001) == [1, 0, 1, 0]
+}
+
+test "a hole may not touch a polygon, lie in it or swallow it" {
+  corners = each("13 0  20 0  20 40  13 40", "-90 5  90 5  0 90", "10 21  11 21  10 22")
+  expect tally(bracket, pair + "nodrill polygon {corners}") == [1, 0, 1, 0]
+}
+
+test "a hole may not touch the outline, or lie in its hollow" {
+  expect tally(bracket, pair + "outline polygon 0 -24  30 -24  30 24  0 24") == [2, 0, 0, 0]
+  expect tally(bracket, pair + "outline polygon 0 -24  30 -24  30 23  0 23") == [1, 1, 0, 0]
+  expect tally(bracket, pair + "outline polygon 0 -30  30 -30  30 40  20 40  20 9  1 9  1 40  0 40")
+    == [1, 1, 0, 0]
+}

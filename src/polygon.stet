@@ -2,6 +2,7 @@
 import ./exact { Spot }
 import ./holes { Point, Problem }
 import ./segment { Segment }
+import ./wall { NewHole }
 
 // Each side starts at its corner and ends at the next, and the last ends at the first corner.
 pub type Polygon { pub readonly sides: List<Segment> }
@@ -43,4 +44,14 @@ fn Polygon.encloses(self, spot: Spot, x: i128, y: i128) -> Bool {
 // Returns true if the point is inside the polygon, or on a side.
 pub fn Polygon.covers(self, point: Point) -> Bool {
   @encloses(Spot.at(point), point.x, point.y) or @sides.any(side => side.has(point))
+}
+
+// Returns true if the hole and its wall are wholly inside the polygon.
+pub fn Polygon.surrounds(self, hole: NewHole) -> Bool {
+  @encloses(hole.spot, hole.x, hole.y) and @sides.all(side => side.is_clear_of(hole))
+}
+
+// Returns true if the hole and its wall are wholly outside the polygon.
+pub fn Polygon.is_clear_of(self, hole: NewHole) -> Bool {
+  not @encloses(hole.spot, hole.x, hole.y) and @sides.all(side => side.is_clear_of(hole))
 }

@@ -1,12 +1,22 @@
 // One straight side of a polygon.
 import ./exact { Spot, Vector }
 import ./holes { Point }
+import ./wall { NewHole }
 
 // The smallest upright rectangle around something.
 pub data Bounds { left: Int, right: Int, bottom: Int, top: Int }
 
 fn Bounds.overlaps(self, other: Bounds) -> Bool {
   @left <= other.right and other.left <= @right and @bottom <= other.top and other.bottom <= @top
+}
+
+// Returns true if the hole is so far away that it's clear of everything in the rectangle.
+pub fn Bounds.is_far_from(self, hole: NewHole) -> Bool {
+  reach = hole.reach(0)
+  @right + reach < hole.x
+    or @left - reach > hole.x
+    or @top + reach < hole.y
+    or @bottom - reach > hole.y
 }
 
 pub data Segment { from: Point, to: Point }
@@ -45,4 +55,24 @@ pub fn Segment.crosses_ray(self, spot: Spot, x: i128, y: i128) -> Bool {
   if @from.x > x and @to.x > x { return true }
   if @from.x <= x and @to.x <= x { return false }
   @side_of(spot) == if @from.y < @to.y { 1 } else { -1 }
+}
+
+// Returns the step to the spot from the segment's nearest point.
+fn Segment.offset_of(self, spot: Spot) -> Spot {
+  (step, offset) = (@step(), spot.offset_from(@from))
+  along = step.dot(offset.numerator)
+  if along.sign() <= 0 { return offset }
+
+  squared_length = step.dot(step)
+  whole = squared_length.mul(spot.denominator)
+  if along.compare(whole) >= 0 { return spot.offset_from(@to) }
+
+  // The nearest point is along / whole of the way.
+  numerator = offset.numerator.scaled(squared_length).sub(step.scaled(along))
+  Spot { numerator, denominator: whole }
+}
+
+// Returns true if the hole leaves its wall to every point of the segment.
+pub fn Segment.is_clear_of(self, hole: NewHole) -> Bool {
+  @bounds().is_far_from(hole) or hole.clears(@offset_of(hole.spot), 0)
 }

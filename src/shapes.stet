@@ -2,9 +2,10 @@
 import big { Integer }
 import ./exact { Vector }
 import ./holes { Hole, Point, units_per_radius }
+import ./polygon { Polygon }
 import ./wall { NewHole }
 
-pub type Shape = circle(Hole)
+pub type Shape = circle(Hole) | polygon(Polygon)
 
 // Returns true if the point is inside the shape, or on its edge.
 pub fn Shape.covers(self, point: Point) -> Bool {
@@ -13,6 +14,7 @@ pub fn Shape.covers(self, point: Point) -> Bool {
       .sub(Vector.to(circle.center))
       .scaled(Integer.from_int(units_per_radius))
       .is_no_longer_than(Integer.from_int(circle.diameter.units))
+    :polygon(polygon) => polygon.covers(point)
   }
 }
 
@@ -20,6 +22,7 @@ pub fn Shape.covers(self, point: Point) -> Bool {
 pub fn Shape.surrounds(self, hole: NewHole) -> Bool {
   match self {
     :circle(circle) => hole.is_inside(circle)
+    :polygon(polygon) => polygon.surrounds(hole)
   }
 }
 
@@ -27,5 +30,6 @@ pub fn Shape.surrounds(self, hole: NewHole) -> Bool {
 pub fn Shape.is_clear_of(self, hole: NewHole) -> Bool {
   match self {
     :circle(circle) => hole.is_outside(circle)
+    :polygon(polygon) => polygon.is_clear_of(hole)
   }
 }
