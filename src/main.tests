@@ -2,6 +2,8 @@
 import server/scenarios { CommandResult, run_command, start_command, write_file }
 import ./builder
 import ./cases { Case, Scale, draw_case, draw_extreme_case, file_text, length_text }
+import ./layouts { Layout, Zoom, draw_layout }
+import ./limits_model { Verdict, verdict }
 import ./pair_model
 
 fn with_tool(scene: fn()) {
@@ -205,6 +207,58 @@ test "--top prints the start of the whole list" (seed: u64, skipped: u8) with sc
     heading = "The best {top.with_commas()} of {found.with_commas()} placements."
     expect run_case(case, " --top {top}")
       == CommandResult { stdout: "{heading}\n\n{parts[1..=top].join("\n\n")}\n" }
+  })
+}
+
+// Expects the list without limits, less what the model leaves out. Returns the model's verdicts.
+fn compare_with_limits_model(layout: Layout) -> List<Verdict> {
+  whole_list = run_case(layout.case).stdout
+  verdicts = builder.follow_all(whole_list, layout.case)
+    .map(entry => verdict(entry.laying, layout.case, layout.limits))
+
+  var listed = 0, entries = ""
+  for at, entry in whole_list.split_text("\n\n").list()[1..] {
+    if verdicts[at] != :listed { continue }
+    listed += 1
+    entries.add("\n{listed}{entry.trim_prefix("{at + 1}").trim_end()}\n")
+  }
+
+  var stdout: Text = if listed == 0 {
+    "No placements.\n"
+  } else {
+    "{listed.with_noun("placement", "placements")}.\n"
+  }
+
+  if listed < verdicts.size {
+    counts = Verdict.all.map(kind => verdicts.count(other => other == kind).with_commas())
+    stdout.add("Left out: {counts[1]} by the outline, {counts[2]} by no-drill areas, ")
+    stdout.add("{counts[3]} by walls to holes.\n")
+  }
+
+  write_file("plate", layout.plate_text())
+  expect run_command("bracket plate {layout.options()}")
+    == CommandResult { exit_code: if listed == 0 { 1 } else { 0 }, stdout: stdout + entries }
+  verdicts
+}
+
+test "shapes and a wall leave out and count just what the model does" (seed: u64, zoom: Zoom)
+    with scenarios {
+  set_time_limit(120s)
+  with_tool(() => { _ = compare_with_limits_model(draw_layout(seed, zoom)) })
+}
+
+// The test above would pass if the drawn layouts left nothing out. At the utmost zoom no wall can
+// be wide enough to reach a hole.
+test "the drawn layouts give every verdict" with scenarios {
+  set_time_limit(120s)
+  with_tool(() => {
+    zoom = each(Zoom.all)
+    var seen = Set<Verdict>()
+    for seed in 0..20 {
+      seen.extend(compare_with_limits_model(draw_layout(u64(seed), zoom)))
+    }
+
+    expect seen.size == if zoom == :utmost { 3 } else { 4 }
   })
 }
 
