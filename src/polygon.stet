@@ -1,11 +1,11 @@
 // A polygon whose sides neither cross nor touch, and what's inside it.
 import ./exact { Spot }
 import ./holes { Point, Problem }
-import ./segment { Segment }
+import ./segment { Bounds, Segment }
 import ./wall { NewHole }
 
 // Each side starts at its corner and ends at the next, and the last ends at the first corner.
-pub type Polygon { pub readonly sides: List<Segment> }
+pub type Polygon { pub readonly sides: List<Segment>, bounds: Bounds }
 
 // Returns true if sides have more in common than the corners that neighbors share.
 fn is_tangled(sides: [Segment]) -> Bool {
@@ -32,7 +32,7 @@ pub fn Polygon.new(corners: [Point]) -> Polygon {
   })
 
   if is_tangled(sides) { fail Problem.tangled_sides }
-  Polygon { sides }
+  Polygon { sides, bounds: Bounds.around(corners) }
 }
 
 // A ray from inside a polygon crosses an odd number of its sides. For a spot that's on a side, this
@@ -53,5 +53,6 @@ pub fn Polygon.surrounds(self, hole: NewHole) -> Bool {
 
 // Returns true if the hole and its wall are wholly outside the polygon.
 pub fn Polygon.is_clear_of(self, hole: NewHole) -> Bool {
+  if @bounds.is_far_from(hole) { return true }
   not @encloses(hole.spot, hole.x, hole.y) and @sides.all(side => side.is_clear_of(hole))
 }

@@ -6,6 +6,26 @@ import ./wall { NewHole }
 // The smallest upright rectangle around something.
 pub data Bounds { left: Int, right: Int, bottom: Int, top: Int }
 
+pub fn Bounds.around(points: [Point]) -> Bounds {
+  require not points.is_empty()
+
+  var bounds = Bounds {
+    left: points[0].x,
+    right: points[0].x,
+    bottom: points[0].y,
+    top: points[0].y,
+  }
+
+  for point in points {
+    bounds.left = min(bounds.left, point.x)
+    bounds.right = max(bounds.right, point.x)
+    bounds.bottom = min(bounds.bottom, point.y)
+    bounds.top = max(bounds.top, point.y)
+  }
+
+  bounds
+}
+
 fn Bounds.overlaps(self, other: Bounds) -> Bool {
   @left <= other.right and other.left <= @right and @bottom <= other.top and other.bottom <= @top
 }
@@ -37,6 +57,21 @@ fn Segment.side_of(self, spot: Spot) -> Int {
   @step().cross(spot.offset_from(@from).numerator).sign()
 }
 
+// Products of two numbers up to this, and their sums, fit in an i128.
+const largest_factor: i128 = 1 << 62
+
+// Returns the side, as above, of every point that's within the margin of (x, y) along both axes. It
+// returns 0 if they aren't all on one side, or if it would take big integers to tell.
+fn Segment.side_of_square(self, x: i128, y: i128, margin: i128) -> Int {
+  (across, up) = (i128(@to.x) - @from.x, i128(@to.y) - @from.y)
+  (dx, dy) = (x - @from.x, y - @from.y)
+  length = across.abs() + up.abs()
+  if max(max(length, margin), max(dx.abs(), dy.abs())) > largest_factor { return 0 }
+
+  cross = across * dy - up * dx
+  if cross > margin * length { 1 } else if cross < -margin * length { -1 } else { 0 }
+}
+
 fn Segment.reaches_line_of(self, other: Segment) -> Bool {
   other.side_of(Spot.at(@from)) * other.side_of(Spot.at(@to)) <= 0
 }
@@ -54,7 +89,9 @@ pub fn Segment.crosses_ray(self, spot: Spot, x: i128, y: i128) -> Bool {
   if (@from.y <= y) == (@to.y <= y) { return false }
   if @from.x > x and @to.x > x { return true }
   if @from.x <= x and @to.x <= x { return false }
-  @side_of(spot) == if @from.y < @to.y { 1 } else { -1 }
+  var side = @side_of_square(x, y, 1)
+  if side == 0 { side = @side_of(spot) }
+  side == if @from.y < @to.y { 1 } else { -1 }
 }
 
 // Returns the step to the spot from the segment's nearest point.
@@ -74,5 +111,7 @@ fn Segment.offset_of(self, spot: Spot) -> Spot {
 
 // Returns true if the hole leaves its wall to every point of the segment.
 pub fn Segment.is_clear_of(self, hole: NewHole) -> Bool {
-  @bounds().is_far_from(hole) or hole.clears(@offset_of(hole.spot), 0)
+  @bounds().is_far_from(hole)
+    or @side_of_square(hole.x, hole.y, hole.reach(0) + 1) != 0
+    or hole.clears(@offset_of(hole.spot), 0)
 }
