@@ -89,8 +89,14 @@ pub fn Spot.is_at(self, point: Point) -> Bool {
   @numerator == target
 }
 
+pub spec fn Position.offset_from(self, point: Point) -> Position {
+  Position { x: @x - point.x * @over, y: @y - point.y * @over, over: @over }
+}
+
 // Returns the step from the point to the spot.
 pub fn Spot.offset_from(self, point: Point) -> Spot {
+  claim result.position() == @position().offset_from(point)
+
   Spot {
     numerator: @numerator.sub(Vector.to(point).scaled(@denominator)),
     denominator: @denominator,

@@ -73,6 +73,7 @@ fn Group.new(holes: [Hole]) -> Group {
 
 pub fn Plate.new(pattern: Pattern) -> Plate {
   claim is_permutation(result.holes, pattern.holes)
+  claim result.outline == pattern.outline and result.no_drill == pattern.no_drill
 
   groups = pattern.holes.group_by(size_class).values().map(holes => Group.new(holes))
   Plate {
@@ -198,10 +199,20 @@ pub fn Plate.landing(self, spot: Spot, diameter: Diameter, tolerance: Tolerance)
 }
 
 fn Group.has_walls_for(self, new_hole: NewHole) -> Bool {
-  strip(@holes, new_hole.x, new_hole.reach(@widest)).all(hole => new_hole.is_outside(hole))
+  claim result == every hole in @holes { new_hole.drilling().is_outside(hole) }
+
+  longest_reach = new_hole.reach(@widest)
+  nearby = strip(@holes, new_hole.x, longest_reach)
+  prove every hole in @holes { nearby.has(hole) or new_hole.drilling().is_outside(hole) } by {
+    new_hole.far_circles_are_clear(hole, longest_reach)
+  }
+
+  nearby.all(hole => new_hole.is_outside(hole))
 }
 
 // Returns true if the new hole leaves its wall to each of the plate's holes.
 pub fn Plate.has_walls_for(self, new_hole: NewHole) -> Bool {
+  claim result == every hole in @holes { new_hole.drilling().is_outside(hole) }
+
   @groups.all(group => group.has_walls_for(new_hole))
 }

@@ -1,10 +1,37 @@
 // A hole to drill, and the metal that has to be left around it.
 import big { Integer }
-import ./exact { Spot, floor }
+import ./exact { Position, Spot, floor, is_floor, square }
 import ./holes { Diameter, Hole, Length, units_per_radius }
+
+part proofs/wall
 
 // The least metal to leave around a new hole.
 pub type Wall = Length where it >= 0, "can't be negative"
+
+// A hole to drill as the claims see it. Its diameter and its wall are in millionths.
+pub spec data Drilling { at: Position, diameter: Int, wall: Int }
+
+// This is above 0 if the offset is longer than the radius of a circle that's this many millionths
+// wide, and 0 if it's as long.
+pub spec fn excess(offset: Position, width: Int) -> Int {
+  opaque
+  square(2_000_000 * offset.x) + square(2_000_000 * offset.y) - square(width * offset.over)
+}
+
+// The hole doesn't touch a circle at this offset, and the gap between them is at least the wall.
+pub spec fn Drilling.clears(self, offset: Position, diameter: Int) -> Bool {
+  excess(offset, @diameter + diameter) > 0 and excess(offset, @diameter + diameter + 2 * @wall) >= 0
+}
+
+pub spec fn Drilling.is_outside(self, circle: Hole) -> Bool {
+  @clears(@at.offset_from(circle.center), circle.diameter.units)
+}
+
+// The hole doesn't touch the circle's rim from within, and the gap to it is at least the wall.
+pub spec fn Drilling.is_inside(self, circle: Hole) -> Bool {
+  (offset, room) = (@at.offset_from(circle.center), circle.diameter.units - @diameter)
+  room >= 2 * @wall and excess(offset, room) < 0 and excess(offset, room - 2 * @wall) <= 0
+}
 
 // x and y are the spot's coordinates, rounded down. They settle most questions with no fractions.
 pub type NewHole {
@@ -14,8 +41,17 @@ pub type NewHole {
   pub readonly x: i128,
   pub readonly y: i128,
 }
+  claim is_floor(@x, @spot.position().x, @spot.position().over)
+  claim is_floor(@y, @spot.position().y, @spot.position().over)
+
+pub spec fn NewHole.drilling(self) -> Drilling {
+  Drilling { at: @spot.position(), diameter: @diameter.units, wall: @wall.units }
+}
 
 pub fn NewHole.new(take spot: Spot, diameter: Diameter, wall: Wall) -> NewHole {
+  claim result.drilling()
+    == Drilling { at: (old spot).position(), diameter: diameter.units, wall: wall.units }
+
   x = floor(spot.numerator.x, spot.denominator)
   y = floor(spot.numerator.y, spot.denominator)
   NewHole { spot, diameter, wall, x, y }
@@ -32,20 +68,32 @@ pub fn NewHole.reach(self, diameter: Length) -> i128 {
 
 // Compares the offset's length with the radius of a circle that's this many millionths wide.
 fn compare_with_radius(offset: Spot, width: i128) -> Int {
+  claim (result > 0) == (excess(offset.position(), width) > 0)
+  claim (result < 0) == (excess(offset.position(), width) < 0)
+
   length = offset.numerator.scaled(Integer.from_int(units_per_radius))
   radius = Integer.from_i128(width).mul(offset.denominator)
+  prove excess(offset.position(), width)
+    == square(length.x.value()) + square(length.y.value()) - square(radius.value())
   length.dot(length).compare(radius.mul(radius))
 }
 
 // Returns true if there's enough metal between the hole and a circle at this offset from it. A gap
 // that equals the wall is enough, unless that's no gap at all.
 pub fn NewHole.clears(self, offset: Spot, diameter: Length) -> Bool {
+  require diameter >= 0
+  claim result == @drilling().clears(offset.position(), diameter.units)
+
+  proof wider_reaches_farther(offset.position(), @diameter.units + diameter.units, 2 * @wall.units)
   order = compare_with_radius(offset, @width() + diameter.units)
   order > 0 or (order == 0 and @wall > 0)
 }
 
 pub fn NewHole.is_outside(self, circle: Hole) -> Bool {
+  claim result == @drilling().is_outside(circle)
+
   reach = @reach(circle.diameter)
+  proof @far_circles_are_clear(circle, reach)
   center = circle.center
   if center.x + reach < @x or center.x - reach > @x { return true }
   if center.y + reach < @y or center.y - reach > @y { return true }
@@ -53,8 +101,11 @@ pub fn NewHole.is_outside(self, circle: Hole) -> Bool {
 }
 
 pub fn NewHole.is_inside(self, circle: Hole) -> Bool {
+  claim result == @drilling().is_inside(circle)
+
   room = circle.diameter.units - @width()
   if room < 0 { return false }
+  proof wider_reaches_farther(@spot.position().offset_from(circle.center), room, 2 * @wall.units)
   order = compare_with_radius(@spot.offset_from(circle.center), room)
   order < 0 or (order == 0 and @wall > 0)
 }
