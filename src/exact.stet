@@ -62,6 +62,8 @@ pub fn squared_distance(a: Point, b: Point) -> Integer {
 pub data Spot { numerator: Vector, denominator: Integer } where denominator.sign() > 0
 
 pub fn Spot.at(point: Point) -> Spot {
+  claim result.position() == Position { x: point.x, y: point.y, over: 1 }
+
   Spot { numerator: Vector.to(point), denominator: Integer.from_int(1) }
 }
 

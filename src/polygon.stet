@@ -1,11 +1,32 @@
 // A polygon whose sides neither cross nor touch, and what's inside it.
-import ./exact { Spot }
+import ./exact { Position, Spot, is_floor }
 import ./holes { Point, Problem }
 import ./segment { Bounds, Segment }
-import ./wall { NewHole }
+import ./wall { Drilling, NewHole }
+
+part proofs/polygon
 
 // Each side starts at its corner and ends at the next, and the last ends at the first corner.
 pub type Polygon { pub readonly sides: List<Segment>, bounds: Bounds }
+  claim is_closed(@sides)
+  claim every side in @sides { @bounds.holds(side.from) and @bounds.holds(side.to) }
+
+pub spec fn is_closed(sides: [Segment]) -> Bool {
+  sides.size >= 3
+    and sides[sides.size - 1].to == sides[0].from
+    and every at in 1..sides.size { sides[at - 1].to == sides[at].from }
+}
+
+// A ray from inside a polygon crosses an odd number of its sides. For a position that's on a side,
+// this may say either.
+pub spec fn Polygon.is_around(self, at: Position) -> Bool {
+  opaque
+  @sides.count(side => side.passes_right_of(at)) % 2 == 1
+}
+
+pub spec fn Polygon.is_spared_by(self, drilling: Drilling) -> Bool {
+  every side in @sides { side.is_spared_by(drilling) }
+}
 
 // Returns true if sides have more in common than the corners that neighbors share.
 fn is_tangled(sides: [Segment]) -> Bool {
@@ -24,6 +45,11 @@ fn is_tangled(sides: [Segment]) -> Bool {
 }
 
 pub fn Polygon.new(corners: [Point]) -> Polygon {
+  claim if succeeds {
+    result.sides.size == corners.size
+      and every at in 0..corners.size { result.sides[at].from == corners[at] }
+  }
+
   if corners.size < 3 { fail Problem.polygon_fields }
   if Set.of(corners).size < corners.size { fail Problem.repeated_corner }
   sides = List.filled_by(corners.size, at => Segment {
@@ -35,9 +61,12 @@ pub fn Polygon.new(corners: [Point]) -> Polygon {
   Polygon { sides, bounds: Bounds.around(corners) }
 }
 
-// A ray from inside a polygon crosses an odd number of its sides. For a spot that's on a side, this
-// may say either. x and y are the spot's coordinates, rounded down.
+// x and y are the spot's coordinates, rounded down.
 fn Polygon.encloses(self, spot: Spot, x: i128, y: i128) -> Bool {
+  spec at = spot.position()
+  proved require is_floor(x, at.x, at.over) and is_floor(y, at.y, at.over)
+  claim result == @is_around(at)
+
   @sides.count(side => side.crosses_ray(spot, x, y)) % 2 == 1
 }
 
@@ -48,11 +77,16 @@ pub fn Polygon.covers(self, point: Point) -> Bool {
 
 // Returns true if the hole and its wall are wholly inside the polygon.
 pub fn Polygon.surrounds(self, hole: NewHole) -> Bool {
+  claim result == (@is_around(hole.spot.position()) and @is_spared_by(hole.drilling()))
+
   @encloses(hole.spot, hole.x, hole.y) and @sides.all(side => side.is_clear_of(hole))
 }
 
 // Returns true if the hole and its wall are wholly outside the polygon.
 pub fn Polygon.is_clear_of(self, hole: NewHole) -> Bool {
+  claim result == (not @is_around(hole.spot.position()) and @is_spared_by(hole.drilling()))
+
+  proof @far_holes_are_clear(hole, hole.reach(0))
   if @bounds.is_far_from(hole) { return true }
   not @encloses(hole.spot, hole.x, hole.y) and @sides.all(side => side.is_clear_of(hole))
 }

@@ -1,13 +1,20 @@
 // One straight side of a polygon.
-import ./exact { Spot, Vector }
+import ./exact { Position, Spot, Vector, is_floor, square }
 import ./holes { Point }
-import ./wall { NewHole }
+import ./wall { Drilling, NewHole, is_no_longer }
+
+part proofs/segment
 
 // The smallest upright rectangle around something.
 pub data Bounds { left: Int, right: Int, bottom: Int, top: Int }
 
+pub spec fn Bounds.holds(self, point: Point) -> Bool {
+  @left <= point.x <= @right and @bottom <= point.y <= @top
+}
+
 pub fn Bounds.around(points: [Point]) -> Bounds {
   require not points.is_empty()
+  claim every point in points { result.holds(point) }
 
   var bounds = Bounds {
     left: points[0].x,
@@ -30,6 +37,10 @@ fn Bounds.overlaps(self, other: Bounds) -> Bool {
   @left <= other.right and other.left <= @right and @bottom <= other.top and other.bottom <= @top
 }
 
+pub spec fn Bounds.is_beyond(self, x: Int, y: Int, far: Int) -> Bool {
+  @right + far < x or @left - far > x or @top + far < y or @bottom - far > y
+}
+
 // Returns true if the hole is so far away that it's clear of everything in the rectangle.
 pub fn Bounds.is_far_from(self, hole: NewHole) -> Bool {
   reach = hole.reach(0)
@@ -40,6 +51,44 @@ pub fn Bounds.is_far_from(self, hole: NewHole) -> Bool {
 }
 
 pub data Segment { from: Point, to: Point }
+
+// The point of a segment that's done / whole of the way along it.
+pub spec data Share { done: Int, whole: Int }
+
+pub spec fn Share.is_valid(self) -> Bool { 0 <= @done <= @whole and @whole > 0 }
+
+// The step to the position from that point.
+pub spec fn Segment.offset_at(self, share: Share, at: Position) -> Position {
+  opaque
+  start = at.offset_from(@from)
+  Position {
+    x: start.x * share.whole - (@to.x - @from.x) * share.done * at.over,
+    y: start.y * share.whole - (@to.y - @from.y) * share.done * at.over,
+    over: at.over * share.whole,
+  }
+}
+
+// The hole leaves its wall to every point of the segment.
+pub spec fn Segment.is_spared_by(self, drilling: Drilling) -> Bool {
+  opaque
+  every share: Share {
+    if share.is_valid() { drilling.clears(@offset_at(share, drilling.at), 0) }
+  }
+}
+
+// This is above 0 to the left of the segment's line, and below 0 to the right.
+pub spec fn Segment.leftness(self, at: Position) -> Int {
+  opaque
+  (@to.x - @from.x) * at.offset_from(@from).y - (@to.y - @from.y) * at.offset_from(@from).x
+}
+
+// One end is above the position and the other isn't, and the segment passes to its right.
+pub spec fn Segment.passes_right_of(self, at: Position) -> Bool {
+  opaque
+  (start, end) = (at.offset_from(@from), at.offset_from(@to))
+  (start.y >= 0 and end.y < 0 and @leftness(at) > 0)
+    or (start.y < 0 and end.y >= 0 and @leftness(at) < 0)
+}
 
 pub fn Segment.bounds(self) -> Bounds {
   Bounds {
@@ -54,7 +103,11 @@ fn Segment.step(self) -> Vector { Vector.to(@to).sub(Vector.to(@from)) }
 
 // Returns 1 if the spot is to the left of the segment's line, -1 if it's to the right, and 0 on it.
 fn Segment.side_of(self, spot: Spot) -> Int {
-  @step().cross(spot.offset_from(@from).numerator).sign()
+  claim result == @leftness(spot.position()).sign()
+
+  leftness = @step().cross(spot.offset_from(@from).numerator)
+  prove leftness.value() == @leftness(spot.position())
+  leftness.sign()
 }
 
 // Products of two numbers up to this, and their sums, fit in an i128.
@@ -63,6 +116,10 @@ const largest_factor: i128 = 1 << 62
 // Returns the side, as above, of every point that's within the margin of (x, y) along both axes. It
 // returns 0 if they aren't all on one side, or if it would take big integers to tell.
 fn Segment.side_of_square(self, x: i128, y: i128, margin: i128) -> Int {
+  require margin >= 0
+  claim -1 <= result <= 1
+  claim if result != 0 { @has_square_on(result, x, y, margin) }
+
   (across, up) = (i128(@to.x) - @from.x, i128(@to.y) - @from.y)
   (dx, dy) = (x - @from.x, y - @from.y)
   length = across.abs() + up.abs()
@@ -86,6 +143,11 @@ pub fn Segment.has(self, point: Point) -> Bool { @meets(Segment { from: point, t
 // Returns true if the segment crosses a ray that goes right from the spot. An end that's level with
 // the ray counts as below it. x and y are the spot's coordinates, rounded down.
 pub fn Segment.crosses_ray(self, spot: Spot, x: i128, y: i128) -> Bool {
+  spec at = spot.position()
+  proved require is_floor(x, at.x, at.over) and is_floor(y, at.y, at.over)
+  claim result == @passes_right_of(at)
+
+  proof @rounding_settles_the_ray(at, x, y)
   if (@from.y <= y) == (@to.y <= y) { return false }
   if @from.x > x and @to.x > x { return true }
   if @from.x <= x and @to.x <= x { return false }
@@ -96,21 +158,32 @@ pub fn Segment.crosses_ray(self, spot: Spot, x: i128, y: i128) -> Bool {
 
 // Returns the step to the spot from the segment's nearest point.
 fn Segment.offset_of(self, spot: Spot) -> Spot {
+  claim result.position() == @offset_at(@nearest_share(spot.position()), spot.position())
+
   (step, offset) = (@step(), spot.offset_from(@from))
   along = step.dot(offset.numerator)
+  spec at = spot.position()
+  proof @offsets_at_the_ends(at)
+  prove step.is_at(@to.x - @from.x, @to.y - @from.y)
+  prove along.value() == @along(at)
   if along.sign() <= 0 { return offset }
 
-  squared_length = step.dot(step)
-  whole = squared_length.mul(spot.denominator)
+  whole = step.dot(step).mul(spot.denominator)
+  prove whole.value() == @squared_length() * at.over
   if along.compare(whole) >= 0 { return spot.offset_from(@to) }
 
   // The nearest point is along / whole of the way.
-  numerator = offset.numerator.scaled(squared_length).sub(step.scaled(along))
-  Spot { numerator, denominator: whole }
+  numerator = offset.numerator.scaled(whole).sub(step.scaled(along).scaled(spot.denominator))
+  Spot { numerator, denominator: spot.denominator.mul(whole) }
 }
 
 // Returns true if the hole leaves its wall to every point of the segment.
 pub fn Segment.is_clear_of(self, hole: NewHole) -> Bool {
+  claim result == @is_spared_by(hole.drilling())
+
+  proof @the_nearest_point_decides(hole.drilling())
+  proof @is_spared_beyond(@bounds(), hole, hole.reach(0))
+  proof @is_spared_beside_its_line(hole, hole.reach(0))
   @bounds().is_far_from(hole)
     or @side_of_square(hole.x, hole.y, hole.reach(0) + 1) != 0
     or hole.clears(@offset_of(hole.spot), 0)

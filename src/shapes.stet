@@ -3,9 +3,27 @@ import big { Integer }
 import ./exact { Vector }
 import ./holes { Hole, Point, units_per_radius }
 import ./polygon { Polygon }
-import ./wall { NewHole }
+import ./wall { Drilling, NewHole }
 
 pub type Shape = circle(Hole) | polygon(Polygon)
+
+// The hole is wholly inside the shape, and leaves its wall to the edge.
+pub spec fn Shape.has_inside(self, drilling: Drilling) -> Bool {
+  opaque
+  match self {
+    :circle(circle) => drilling.is_inside(circle)
+    :polygon(polygon) => polygon.is_around(drilling.at) and polygon.is_spared_by(drilling)
+  }
+}
+
+// The hole is wholly outside the shape, and leaves its wall to the edge.
+pub spec fn Shape.has_outside(self, drilling: Drilling) -> Bool {
+  opaque
+  match self {
+    :circle(circle) => drilling.is_outside(circle)
+    :polygon(polygon) => not polygon.is_around(drilling.at) and polygon.is_spared_by(drilling)
+  }
+}
 
 // Returns true if the point is inside the shape, or on its edge.
 pub fn Shape.covers(self, point: Point) -> Bool {
@@ -18,16 +36,18 @@ pub fn Shape.covers(self, point: Point) -> Bool {
   }
 }
 
-// Returns true if the hole and its wall are wholly inside the shape.
 pub fn Shape.surrounds(self, hole: NewHole) -> Bool {
+  claim result == @has_inside(hole.drilling())
+
   match self {
     :circle(circle) => hole.is_inside(circle)
     :polygon(polygon) => polygon.surrounds(hole)
   }
 }
 
-// Returns true if the hole and its wall are wholly outside the shape.
 pub fn Shape.is_clear_of(self, hole: NewHole) -> Bool {
+  claim result == @has_outside(hole.drilling())
+
   match self {
     :circle(circle) => hole.is_outside(circle)
     :polygon(polygon) => polygon.is_clear_of(hole)

@@ -40,3 +40,47 @@ pub proof fn NewHole.far_circles_are_clear(self, circle: Hole, far: Int) {
     @drilling().clears_along_an_axis(offset, circle.diameter.units, far)
   }
 }
+
+// Offset a is no longer than offset b.
+pub spec fn is_no_longer(a: Position, b: Position) -> Bool {
+  opaque
+  (square(a.x) + square(a.y)) * square(b.over) <= (square(b.x) + square(b.y)) * square(a.over)
+}
+
+pub proof fn longer_offsets_exceed_too(a: Position, b: Position, width: Int) {
+  require a.over > 0, b.over > 0, is_no_longer(a, b)
+  claim if excess(a, width) > 0 { excess(b, width) > 0 }
+  claim if excess(a, width) >= 0 { excess(b, width) >= 0 }
+
+  excess_expands(a, width)
+  excess_expands(b, width)
+  squares_rise(0, a.over)
+  squares_rise(0, b.over)
+  compare_through(
+    4_000_000_000_000 * (square(a.x) + square(a.y)),
+    square(a.over),
+    4_000_000_000_000 * (square(b.x) + square(b.y)),
+    square(b.over),
+    square(width),
+  )
+}
+
+proof fn excess_expands(offset: Position, width: Int) {
+  claim excess(offset, width)
+    == 4_000_000_000_000 * (square(offset.x) + square(offset.y))
+      - square(width) * square(offset.over)
+}
+
+proof fn compare_through(a: Int, a_over: Int, b: Int, b_over: Int, limit: Int) {
+  require a_over > 0, b_over > 0, a * b_over <= b * a_over
+  claim if a > limit * a_over { b > limit * b_over }
+  claim if a >= limit * a_over { b >= limit * b_over }
+}
+
+pub proof fn Drilling.clears_longer_offsets(self, a: Position, b: Position, diameter: Int) {
+  require a.over > 0, b.over > 0, is_no_longer(a, b), @clears(a, diameter)
+  claim @clears(b, diameter)
+
+  longer_offsets_exceed_too(a, b, @diameter + diameter)
+  longer_offsets_exceed_too(a, b, @diameter + diameter + 2 * @wall)
+}
