@@ -1,8 +1,12 @@
 // Leaves out the placements that would drill where the plate can't take it, and counts them.
 import parallel
+import ./holes { Hole }
 import ./placement { Placement }
-import ./search { Fit, Job }
-import ./wall { NewHole }
+import ./search { Fit, Job, times_listed }
+import ./shapes { Shape }
+import ./wall { Drilling, NewHole, excess }
+
+part proofs/limits
 
 // A placement that fails in several ways is counted under the first.
 pub type Reason = outline | no_drill | thin_wall
@@ -11,7 +15,69 @@ pub data LeftOut { outline: Size = 0, no_drill: Size = 0, thin_wall: Size = 0 }
 
 pub data Listing { fits: List<Fit>, left_out: LeftOut }
 
+spec fn drilling(job: Job, placement: Placement, hole: Hole) -> Drilling {
+  Drilling { at: placement.image(hole.center), diameter: hole.diameter.units, wall: job.wall.units }
+}
+
+// The three limits. A hole that lines up needs none of them.
+pub spec fn stays_on_plate(job: Job, placement: Placement) -> Bool {
+  opaque
+  every hole in job.bracket.holes {
+    job.lines_up(placement, hole)
+      or if job.plate.outline is some(outline) {
+        outline.has_inside(drilling(job, placement, hole))
+      }
+  }
+}
+
+pub spec fn avoids_areas(job: Job, placement: Placement) -> Bool {
+  opaque
+  every hole in job.bracket.holes {
+    job.lines_up(placement, hole)
+      or every area in job.plate.no_drill { area.has_outside(drilling(job, placement, hole)) }
+  }
+}
+
+pub spec fn keeps_walls(job: Job, placement: Placement) -> Bool {
+  opaque
+  every hole in job.bracket.holes {
+    job.lines_up(placement, hole)
+      or every other in job.plate.holes { drilling(job, placement, hole).is_outside(other) }
+  }
+}
+
+pub spec fn is_within_limits(job: Job, placement: Placement) -> Bool {
+  stays_on_plate(job, placement) and avoids_areas(job, placement) and keeps_walls(job, placement)
+}
+
+// The listing keeps the fits that are within the limits, in order, and counts each of the others
+// under the first limit that it breaks.
+pub spec fn Listing.divides(self, job: Job, fits: [Fit]) -> Bool {
+  @fits == fits.filter(fit => is_within_limits(job, fit.placement))
+    and @left_out.outline == fits.count(fit => not stays_on_plate(job, fit.placement))
+    and @left_out.no_drill == fits.count(
+      fit => stays_on_plate(job, fit.placement) and not avoids_areas(job, fit.placement)
+    )
+    and @left_out.thin_wall == fits.count(
+      fit => stays_on_plate(job, fit.placement)
+        and avoids_areas(job, fit.placement)
+        and not keeps_walls(job, fit.placement)
+    )
+    and @fits.size + @left_out.outline + @left_out.no_drill + @left_out.thin_wall == fits.size
+}
+
 fn new_holes(job: Job, placement: Placement) -> List<NewHole> {
+  claim every hole in job.bracket.holes {
+    job.lines_up(placement, hole)
+      or any new_hole in result { new_hole.drilling() == drilling(job, placement, hole) }
+  }
+
+  claim every new_hole in result {
+    any hole in job.bracket.holes {
+      not job.lines_up(placement, hole) and new_hole.drilling() == drilling(job, placement, hole)
+    }
+  }
+
   var holes = List<NewHole>()
   for hole in job.bracket.holes {
     if job.landing(placement, hole) is :lines_up(_) { continue }
@@ -22,6 +88,13 @@ fn new_holes(job: Job, placement: Placement) -> List<NewHole> {
 }
 
 fn reason_to_leave_out(job: Job, placement: Placement) -> Reason? {
+  proved require job.is_usable(placement)
+  claim (result is some(:outline)) == not stays_on_plate(job, placement)
+  claim (result is some(:no_drill))
+    == (stays_on_plate(job, placement) and not avoids_areas(job, placement))
+  claim (result is none) == is_within_limits(job, placement)
+
+  proof no_wall_needs_no_check(job, placement)
   holes = new_holes(job, placement)
   if job.plate.outline is some(outline) and not holes.all(hole => outline.surrounds(hole)) {
     return :outline
@@ -37,6 +110,9 @@ fn reason_to_leave_out(job: Job, placement: Placement) -> Reason? {
 }
 
 fn sift(job: Job, take fits: List<Fit>) -> Listing {
+  proved require every fit in fits { job.is_usable(fit.placement) }
+  claim result.divides(job, old fits)
+
   reasons = parallel.map(fits, fit => reason_to_leave_out(job, fit.placement))
   var kept = List<Fit>(), left_out = LeftOut {}
   for at, fit in take fits {
@@ -53,8 +129,34 @@ fn sift(job: Job, take fits: List<Fit>) -> Listing {
 
 // Returns the fits that are within the limits, in the search's order.
 pub fn listing(job: Job) -> Listing {
+  claim result.divides(job, job.fits())
+  claim every fit in result.fits { job.is_right(fit) and is_within_limits(job, fit.placement) }
+  claim every wanted: Placement {
+    times_listed(result.fits, wanted)
+      == if job.is_usable(wanted) and is_within_limits(job, wanted) { 1 } else { 0 }
+  }
+
+  claim if job.plate.outline is none and job.plate.no_drill.is_empty() and job.wall == 0 {
+    result.fits == job.fits()
+  }
+
   fits = job.fits()
+  prove every wanted: Placement {
+    times_listed(fits.filter(fit => is_within_limits(job, fit.placement)), wanted)
+      == if is_within_limits(job, wanted) { times_listed(fits, wanted) } else { 0 }
+  } by {
+    kept_or_left_out_together(job, fits, wanted)
+  }
+
   if job.plate.outline is none and job.plate.no_drill.is_empty() and job.wall == 0 {
+    prove every fit in fits {
+      stays_on_plate(job, fit.placement)
+        and avoids_areas(job, fit.placement)
+        and keeps_walls(job, fit.placement)
+    } by {
+      no_wall_needs_no_check(job, fit.placement)
+    }
+
     return Listing { fits, left_out: LeftOut {} }
   }
 

@@ -128,6 +128,19 @@ pub fn heading(found: Int, shown: Int) -> Text {
 
 // Says why placements were left out, or nothing if none was.
 pub fn left_out_line(counts: LeftOut) -> Text {
+  claim result.bytes
+    == if counts.outline + counts.no_drill + counts.thin_wall == 0 {
+      []
+    } else {
+      "Left out: ".bytes
+        + decimal_with_commas(counts.outline)
+        + " by the outline, ".bytes
+        + decimal_with_commas(counts.no_drill)
+        + " by no-drill areas, ".bytes
+        + decimal_with_commas(counts.thin_wall)
+        + " by walls to holes.\n".bytes
+    }
+
   if counts == LeftOut {} { return "" }
   "Left out: {counts.outline.with_commas()} by the outline, "
     + "{counts.no_drill.with_commas()} by no-drill areas, "

@@ -1,7 +1,7 @@
 // One straight side of a polygon.
 import ./exact { Position, Spot, Vector, is_floor, square }
 import ./holes { Point }
-import ./wall { Drilling, NewHole, is_no_longer }
+import ./wall { Drilling, NewHole, exceed_alike, is_no_longer, offsets_alike }
 
 part proofs/segment
 

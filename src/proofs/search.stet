@@ -71,7 +71,7 @@ spec fn Job.comes_from(self, placement: Placement, pair: Pair, p: Hole, q: Hole)
     and pair.is_at(@first_match(placement), @second_match(placement))
 }
 
-proof fn Job.hole_fares_alike(self, one: Placement, other: Placement, hole: Hole) {
+pub proof fn Job.hole_fares_alike(self, one: Placement, other: Placement, hole: Hole) {
   require one.is_same_as(other)
   claim @lines_up(one, hole) == @lines_up(other, hole)
   claim @is_clear(one, hole) == @is_clear(other, hole)

@@ -234,3 +234,38 @@ pub proof fn Segment.rounding_settles_the_ray(self, at: Position, x: Int, y: Int
   prove @leftness(at) * at.over == start.x * end.y - start.y * end.x
   @rounding_costs_a_unit(at, x, y, 1)
 }
+
+// Nor does a segment care how a position's fractions are written.
+
+proof fn signs_alike(a: Int, a_over: Int, b: Int, b_over: Int) {
+  require a_over > 0, b_over > 0, a * b_over == b * a_over
+  claim (a > 0) == (b > 0) and (a < 0) == (b < 0)
+}
+
+proof fn Segment.is_offset_alike(self, a: Position, b: Position, share: Share) {
+  require a.is_same_as(b)
+  claim @offset_at(share, a).is_same_as(@offset_at(share, b))
+}
+
+pub proof fn Segment.judges_alike(self, one: Drilling, other: Drilling) {
+  require one.is_same_as(other)
+  claim @is_spared_by(one) == @is_spared_by(other)
+  claim @passes_right_of(one.at) == @passes_right_of(other.at)
+
+  (a, b) = (one.at, other.at)
+  prove every share: Share {
+    if share.is_valid() {
+      one.clears(@offset_at(share, a), 0) == other.clears(@offset_at(share, b), 0)
+    }
+  } by {
+    @is_offset_alike(a, b, share)
+    exceed_alike(@offset_at(share, a), @offset_at(share, b), one.diameter)
+    exceed_alike(@offset_at(share, a), @offset_at(share, b), one.diameter + 2 * one.wall)
+  }
+
+  offsets_alike(a, b, @from)
+  offsets_alike(a, b, @to)
+  signs_alike(a.offset_from(@from).y, a.over, b.offset_from(@from).y, b.over)
+  signs_alike(a.offset_from(@to).y, a.over, b.offset_from(@to).y, b.over)
+  signs_alike(@leftness(a), a.over, @leftness(b), b.over)
+}

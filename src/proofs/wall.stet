@@ -84,3 +84,42 @@ pub proof fn Drilling.clears_longer_offsets(self, a: Position, b: Position, diam
   longer_offsets_exceed_too(a, b, @diameter + diameter)
   longer_offsets_exceed_too(a, b, @diameter + diameter + 2 * @wall)
 }
+
+// How a hole fares doesn't depend on how its position's fractions are written.
+
+pub spec fn Drilling.is_same_as(self, other: Drilling) -> Bool {
+  @at.over > 0
+    and other.at.over > 0
+    and @at.is_same_as(other.at)
+    and @diameter == other.diameter
+    and @wall == other.wall
+}
+
+pub proof fn exceed_alike(a: Position, b: Position, width: Int) {
+  require a.over > 0, b.over > 0, a.is_same_as(b)
+  claim (excess(a, width) > 0) == (excess(b, width) > 0)
+  claim (excess(a, width) < 0) == (excess(b, width) < 0)
+
+  squares_alike(a.x, a.over, b.x, b.over)
+  squares_alike(a.y, a.over, b.y, b.over)
+  longer_offsets_exceed_too(a, b, width)
+  longer_offsets_exceed_too(b, a, width)
+}
+
+pub proof fn offsets_alike(a: Position, b: Position, point: Point) {
+  require a.is_same_as(b)
+  claim a.offset_from(point).is_same_as(b.offset_from(point))
+}
+
+pub proof fn Drilling.fares_alike(self, other: Drilling, circle: Hole) {
+  require @is_same_as(other)
+  claim @is_outside(circle) == other.is_outside(circle)
+  claim @is_inside(circle) == other.is_inside(circle)
+
+  offsets_alike(@at, other.at, circle.center)
+  (a, b) = (@at.offset_from(circle.center), other.at.offset_from(circle.center))
+  exceed_alike(a, b, @diameter + circle.diameter.units)
+  exceed_alike(a, b, @diameter + circle.diameter.units + 2 * @wall)
+  exceed_alike(a, b, circle.diameter.units - @diameter)
+  exceed_alike(a, b, circle.diameter.units - @diameter - 2 * @wall)
+}
