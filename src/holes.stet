@@ -46,20 +46,46 @@ pub data InvalidLine { number: Int, problem: Problem }
 
 pub spec fn before_comment(line: Str) -> Str { line.cut('#').0 }
 
-// The three words are the hole's X, Y and DIAMETER.
-pub spec fn describes(content: Str, hole: Hole) -> Bool {
+spec fn are_point(x: [u8], y: [u8], point: Point) -> Bool {
+  parsed_int(x) == point.x and parsed_int(y) == point.y
+}
+
+// The last three words, from this one on, are the circle's X, Y and DIAMETER.
+spec fn ends_with_circle(content: Str, first: Size, circle: Hole) -> Bool {
   words = content.word_list()
-  words.size == 3
-    and parsed_int(words[0]) == hole.center.x
-    and parsed_int(words[1]) == hole.center.y
+  words.size == first + 3
+    and are_point(words[first], words[first + 1], circle.center)
     and any size: Text {
-      size.bytes == words[2] and Length.read(size) is some(length) and length == hole.diameter
+      size.bytes == words[first + 2]
+        and Length.read(size) is some(length)
+        and length == circle.diameter
     }
+}
+
+pub spec fn describes(content: Str, hole: Hole) -> Bool {
+  opaque
+  ends_with_circle(content, 0, hole)
+}
+
+// The words are the keyword, the kind of shape, and all of its numbers in order.
+pub spec fn describes_shape(content: Str, keyword: Str, shape: Shape) -> Bool {
+  opaque
+  words = content.word_list()
+  words.size >= 2 and words[0] == keyword.bytes and match shape {
+    :circle(circle) => words[1] == "circle".bytes and ends_with_circle(content, 2, circle)
+    :polygon(polygon) => words[1] == "polygon".bytes
+      and words.size == 2 + 2 * polygon.sides.size
+      and every at, side in polygon.sides {
+        are_point(words[2 + 2 * at], words[3 + 2 * at], side.from)
+      }
+  }
 }
 
 type Item = hole(Hole) | outline(Shape) | no_drill(Shape)
 
 fn parse_point(x_text: Str, y_text: Str) -> Point {
+  claim if succeeds { are_point(x_text.bytes, y_text.bytes, result) }
+
   x = x_text.to_int() else fail Problem.bad_coordinate
   y = y_text.to_int() else fail Problem.bad_coordinate
   Point { x, y }
@@ -74,6 +100,12 @@ fn parse_circle(words: [Str], if_miscounted: Problem) -> Hole {
 }
 
 fn parse_polygon(words: [Str]) -> Polygon {
+  claim if succeeds {
+    words.size == 2 * result.sides.size and every at, side in result.sides {
+      are_point(words[2 * at].bytes, words[2 * at + 1].bytes, side.from)
+    }
+  }
+
   if words.size % 2 != 0 { fail Problem.polygon_fields }
   var corners = List<Point>()
   for at in 0..words.size / 2 { corners.push(parse_point(words[2 * at], words[2 * at + 1])) }
@@ -89,6 +121,14 @@ fn parse_shape(words: [Str]) -> Shape {
 }
 
 fn parse_item(content: Str) -> Item {
+  claim if succeeds {
+    match result {
+      :hole(hole) => describes(content, hole)
+      :outline(shape) => describes_shape(content, "outline", shape)
+      :no_drill(shape) => describes_shape(content, "nodrill", shape)
+    }
+  }
+
   words = content.words().list()
   match words {
     ["outline", ..] => :outline(parse_shape(words[1..]))
@@ -113,18 +153,30 @@ fn may_hide_a_hole(text: Str) -> Bool {
 // Reads a hole or a shape from each line, such as "10 -20 4.5" or "nodrill circle 50 50 12.5".
 // A # starts a comment.
 pub fn Pattern.parse(text: Str) -> Pattern {
-  // No hole is dropped, and none is made up.
+  // No hole or shape is dropped, and none is made up.
   spec lines = text.trim_prefix("\u{feff}").lines()
   claim if succeeds {
     every line in lines {
       before_comment(line).is_blank()
-        or any hole in result.holes { describes(before_comment(line), hole) }
+        or (any hole in result.holes { describes(before_comment(line), hole) })
+        or (result.outline is some(edge) and describes_shape(before_comment(line), "outline", edge))
+        or any area in result.no_drill { describes_shape(before_comment(line), "nodrill", area) }
     }
   }
 
   claim if succeeds {
     every hole in result.holes {
       any line in lines { describes(before_comment(line), hole) }
+    }
+  }
+
+  claim if succeeds and result.outline is some(edge) {
+    any line in lines { describes_shape(before_comment(line), "outline", edge) }
+  }
+
+  claim if succeeds {
+    every area in result.no_drill {
+      any line in lines { describes_shape(before_comment(line), "nodrill", area) }
     }
   }
 
