@@ -1,9 +1,9 @@
 // These tests run the real main on a simulated machine.
 import server/scenarios { CommandResult, run_command, start_command, write_file }
 import ./builder
-import ./cases { Case, Scale, draw_case, draw_extreme_case, file_text, length_text }
+import ./cases { Case, Circle, Scale, draw_case, draw_extreme_case, file_text, length_text }
 import ./layouts { Layout, Zoom, draw_layout }
-import ./limits_model { Verdict, verdict }
+import ./limits_model { Figure, Limits, Verdict, verdict }
 import ./pair_model
 
 fn with_tool(scene: fn()) {
@@ -259,6 +259,36 @@ test "the drawn layouts give every verdict" with scenarios {
     }
 
     expect seen.size == if zoom == :utmost { 3 } else { 4 }
+  })
+}
+
+test "the largest shapes and walls give the model's list too" (seed: u64) with scenarios {
+  (least, most) = (Int.min_value(), Int.max_value())
+  square = Figure.corners([(least, least), (most, least), (most, most), (least, most)])
+  limits = Limits {
+    outline: if seed % 2 == 0 { square } else { none },
+    areas: [
+      :corners([(least, least + 9), (most - 9, most), (least, most)]),
+      :round(Circle { x: most, y: least, millionths: most }),
+    ],
+    wall: [0, 1, most][Int(seed % 3)],
+  }
+
+  with_tool(() => {
+    _ = compare_with_limits_model(Layout { case: draw_extreme_case(seed), limits })
+  })
+}
+
+test "a wall of 0.001 leaves out a hole that only its exact position would keep clear"
+    with scenarios {
+  with_tool(() => {
+    write_file("bracket", "0 0 1\n13 0 2\n0 20 3\n")
+    write_file("plate", "0 0 1\n5 12 2\n-23 8 6.097\n")
+    overlapping = "about (-18.462, 7.692)"
+    expect run_command("bracket plate").stdout.contains(overlapping)
+
+    with_wall = run_command("bracket plate --wall 0.001").stdout
+    expect with_wall.starts_with("1 placement.\n") and not with_wall.contains(overlapping)
   })
 }
 
