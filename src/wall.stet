@@ -2,7 +2,6 @@
 import big { Integer }
 import ./exact { Position, Spot, floor, is_floor, square }
 import ./holes { Diameter, Hole, Length, Point, units_per_radius }
-import ./plate { squares_alike }
 
 part proofs/wall
 

@@ -29,8 +29,6 @@ proof fn shape_judges_alike(shape: Shape, one: Drilling, other: Drilling) {
       } by {
         side.judges_alike(one, other)
       }
-
-      prove polygon.is_around(one.at) == polygon.is_around(other.at)
     }
   }
 }

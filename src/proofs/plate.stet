@@ -52,7 +52,7 @@ pub proof fn judged_alike(a: Position, b: Position, diameter: Diameter, other: H
   squares_alike(diameters * a.over, a.over, diameters * b.over, b.over)
 }
 
-pub proof fn squares_alike(a: Int, over: Int, b: Int, over2: Int) {
+proof fn squares_alike(a: Int, over: Int, b: Int, over2: Int) {
   require over > 0, over2 > 0, a * over2 == b * over
   claim square(a) * square(over2) == square(b) * square(over)
   claim square(over) > 0 and square(over2) > 0

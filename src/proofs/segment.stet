@@ -12,11 +12,6 @@ spec fn Segment.squared_length(self) -> Int {
   (@to.x - @from.x) * (@to.x - @from.x) + (@to.y - @from.y) * (@to.y - @from.y)
 }
 
-proof fn Segment.offsets_at_the_ends(self, at: Position) {
-  claim @offset_at(Share { done: 0, whole: 1 }, at) == at.offset_from(@from)
-  claim @offset_at(Share { done: 1, whole: 1 }, at) == at.offset_from(@to)
-}
-
 spec fn Segment.nearest_share(self, at: Position) -> Share {
   (along, whole) = (@along(at), @squared_length() * at.over)
   if along <= 0 {
@@ -41,22 +36,7 @@ proof fn a_step_lengthens(a: Position, b: Position, across: Int, up: Int, amount
   require b.over > 0, amount * (a.x * across + a.y * up) >= 0
   claim is_no_longer(a, b)
 
-  prove (a.x * b.over) * (amount * across) + (a.y * b.over) * (amount * up)
-    == b.over * (amount * (a.x * across + a.y * up))
-
   adding_lengthens(a.x * b.over, a.y * b.over, amount * across, amount * up)
-  scaling_squares(a.x, a.y, b.over)
-  scaling_squares(b.x, b.y, a.over)
-}
-
-proof fn scaling_squares(x: Int, y: Int, factor: Int) {
-  claim square(x * factor) + square(y * factor) == (square(x) + square(y)) * square(factor)
-}
-
-proof fn Segment.slope_at(self, share: Share, at: Position) {
-  spec offset = @offset_at(share, at)
-  claim offset.x * (@to.x - @from.x) + offset.y * (@to.y - @from.y)
-    == @along(at) * share.whole - @squared_length() * at.over * share.done
 }
 
 // Between the ends the slope is 0. At an end, it has the sign of any way back along the segment.
@@ -77,11 +57,8 @@ proof fn Segment.no_point_is_nearer(self, at: Position, share: Share) {
   (near, other) = (@offset_at(best, at), @offset_at(share, at))
   ahead = best.done * share.whole - share.done * best.whole
   slope = near.x * across + near.y * up
-  @slope_at(best, at)
   stepping_away(@along(at), @squared_length() * at.over, best, share, slope)
   amount = ahead * at.over * at.over
-  prove amount * slope == (ahead * slope) * (at.over * at.over)
-  prove other.x * near.over == near.x * other.over + amount * across
   prove other.y * near.over == near.y * other.over + amount * up
   a_step_lengthens(near, other, across, up, amount)
 }
@@ -94,7 +71,6 @@ proof fn Segment.the_nearest_point_decides(self, drilling: Drilling) {
 
   claim @is_spared_by(drilling) == drilling.clears(nearest, 0)
 
-  prove @nearest_share(at).is_valid()
   prove every share: Share {
     if share.is_valid() and drilling.clears(nearest, 0) {
       drilling.clears(@offset_at(share, at), 0)
@@ -120,8 +96,6 @@ proof fn beyond_both_ends(start: Int, step: Int, over: Int, share: Share, far: I
   claim if -start >= far * over and step * over - start >= far * over {
     -offset >= far * (over * share.whole)
   }
-
-  prove offset == start * (share.whole - share.done) + (start - step * over) * share.done
 }
 
 proof fn beyond_rounding(numerator: Int, over: Int, rounded: Int, end: Int, far: Int) {
@@ -148,9 +122,6 @@ pub proof fn Segment.is_spared_beyond(self, bounds: Bounds, hole: NewHole, far: 
     beyond_both_ends(start.x, @to.x - @from.x, at.over, share, far)
     beyond_both_ends(start.y, @to.y - @from.y, at.over, share, far)
     offset = @offset_at(share, at)
-    prove offset.over == at.over * share.whole
-    prove offset.x == start.x * share.whole - (@to.x - @from.x) * share.done * at.over
-    prove offset.y == start.y * share.whole - (@to.y - @from.y) * share.done * at.over
     hole.drilling().clears_along_an_axis(offset, 0, far)
     @the_nearest_point_decides(hole.drilling())
   }
@@ -172,9 +143,6 @@ proof fn a_short_step_crosses_little(across: Int, up: Int, x: Int, y: Int, limit
   require -limit <= x <= limit, -limit <= y <= limit
 
   claim -most <= across * y - up * x <= most
-
-  prove -limit * max(across, -across) <= across * y <= limit * max(across, -across)
-  prove -limit * max(up, -up) <= up * x <= limit * max(up, -up)
 }
 
 proof fn Segment.rounding_costs_a_unit(self, at: Position, x: Int, y: Int, margin: Int) {
@@ -189,6 +157,8 @@ proof fn Segment.rounding_costs_a_unit(self, at: Position, x: Int, y: Int, margi
   (rest_x, rest_y) = (at.x - x * at.over, at.y - y * at.over)
   rounded = @leftness(Position { x, y, over: 1 })
   prove @leftness(at) == rounded * at.over + (across * rest_y - up * rest_x)
+
+  // What rounding drops is less than a unit along each axis.
   a_short_step_crosses_little(across, up, rest_x, rest_y, at.over)
 }
 
@@ -209,6 +179,8 @@ proof fn Segment.is_spared_beside_its_line(self, hole: NewHole, far: Int) {
     prove max(@leftness(at), -@leftness(at)) * share.whole > far * offset.over * @axis_length()
     if max(max(offset.x, -offset.x), max(offset.y, -offset.y)) < far * offset.over {
       a_short_step_crosses_little(across, up, offset.x, offset.y, far * offset.over)
+
+      // So short an offset couldn't take the hole that far from the line.
       prove false
     }
 
@@ -242,11 +214,6 @@ proof fn signs_alike(a: Int, a_over: Int, b: Int, b_over: Int) {
   claim (a > 0) == (b > 0) and (a < 0) == (b < 0)
 }
 
-proof fn Segment.is_offset_alike(self, a: Position, b: Position, share: Share) {
-  require a.is_same_as(b)
-  claim @offset_at(share, a).is_same_as(@offset_at(share, b))
-}
-
 pub proof fn Segment.judges_alike(self, one: Drilling, other: Drilling) {
   require one.is_same_as(other)
   claim @is_spared_by(one) == @is_spared_by(other)
@@ -258,14 +225,11 @@ pub proof fn Segment.judges_alike(self, one: Drilling, other: Drilling) {
       one.clears(@offset_at(share, a), 0) == other.clears(@offset_at(share, b), 0)
     }
   } by {
-    @is_offset_alike(a, b, share)
     exceed_alike(@offset_at(share, a), @offset_at(share, b), one.diameter)
     exceed_alike(@offset_at(share, a), @offset_at(share, b), one.diameter + 2 * one.wall)
   }
 
   offsets_alike(a, b, @from)
   offsets_alike(a, b, @to)
-  signs_alike(a.offset_from(@from).y, a.over, b.offset_from(@from).y, b.over)
-  signs_alike(a.offset_from(@to).y, a.over, b.offset_from(@to).y, b.over)
   signs_alike(@leftness(a), a.over, @leftness(b), b.over)
 }

@@ -8,10 +8,6 @@ proof fn squares_rise(a: Int, b: Int) {
 proof fn wider_reaches_farther(offset: Position, width: Int, more: Int) {
   require offset.over > 0, width >= 0, more >= 0
   claim if more > 0 { excess(offset, width + more) < excess(offset, width) }
-
-  if more > 0 {
-    squares_rise(width * offset.over, (width + more) * offset.over)
-  }
 }
 
 // An offset that's long enough along one axis is long enough in the plane.
@@ -24,9 +20,6 @@ pub proof fn Drilling.clears_along_an_axis(self, offset: Position, diameter: Int
   width = @diameter + diameter + 2 * @wall
   longer = max(max(offset.x, -offset.x), max(offset.y, -offset.y))
   squares_rise(width * offset.over, 2_000_000 * longer)
-  prove square(2_000_000 * longer) <= square(2_000_000 * offset.x) + square(2_000_000 * offset.y)
-  prove excess(offset, width) > 0
-  wider_reaches_farther(offset, @diameter + diameter, 2 * @wall)
 }
 
 pub proof fn NewHole.far_circles_are_clear(self, circle: Hole, far: Int) {
@@ -52,10 +45,6 @@ pub proof fn longer_offsets_exceed_too(a: Position, b: Position, width: Int) {
   claim if excess(a, width) > 0 { excess(b, width) > 0 }
   claim if excess(a, width) >= 0 { excess(b, width) >= 0 }
 
-  excess_expands(a, width)
-  excess_expands(b, width)
-  squares_rise(0, a.over)
-  squares_rise(0, b.over)
   compare_through(
     4_000_000_000_000 * (square(a.x) + square(a.y)),
     square(a.over),
@@ -63,12 +52,6 @@ pub proof fn longer_offsets_exceed_too(a: Position, b: Position, width: Int) {
     square(b.over),
     square(width),
   )
-}
-
-proof fn excess_expands(offset: Position, width: Int) {
-  claim excess(offset, width)
-    == 4_000_000_000_000 * (square(offset.x) + square(offset.y))
-      - square(width) * square(offset.over)
 }
 
 proof fn compare_through(a: Int, a_over: Int, b: Int, b_over: Int, limit: Int) {
@@ -100,8 +83,6 @@ pub proof fn exceed_alike(a: Position, b: Position, width: Int) {
   claim (excess(a, width) > 0) == (excess(b, width) > 0)
   claim (excess(a, width) < 0) == (excess(b, width) < 0)
 
-  squares_alike(a.x, a.over, b.x, b.over)
-  squares_alike(a.y, a.over, b.y, b.over)
   longer_offsets_exceed_too(a, b, width)
   longer_offsets_exceed_too(b, a, width)
 }
@@ -116,7 +97,6 @@ pub proof fn Drilling.fares_alike(self, other: Drilling, circle: Hole) {
   claim @is_outside(circle) == other.is_outside(circle)
   claim @is_inside(circle) == other.is_inside(circle)
 
-  offsets_alike(@at, other.at, circle.center)
   (a, b) = (@at.offset_from(circle.center), other.at.offset_from(circle.center))
   exceed_alike(a, b, @diameter + circle.diameter.units)
   exceed_alike(a, b, @diameter + circle.diameter.units + 2 * @wall)
