@@ -2,7 +2,8 @@
 
 Lists every way to lay a bracket on a plate so that two or more of their holes line up exactly,
 face up or flipped. The placements with the most matches come first, each with the holes that are
-still to drill. A placement is left out if one of those would overlap or touch a hole in the plate.
+still to drill. A placement is left out if one of those would overlap or touch a hole in the plate,
+or be where the plate can't take it.
 
 ## Running it
 
@@ -32,22 +33,54 @@ them, so for a center at 12.5 mm, write everything in tenths.
 | Option | Effect |
 |-|-|
 | `--tolerance LENGTH` | Diameters match if they differ by at most this. Without it, they must be equal. Centers always have to coincide exactly. |
+| `--wall LENGTH` | The least metal to leave around a new hole. It's 0 without it. |
 | `--top N` | Prints only the best N placements. |
 
 It exits with 0 if there's a placement, 1 if there's none, 2 for a bad file or option, and 3 if the
 output couldn't be written. If its reader goes away, as with `| head`, it exits with 141.
+
+### Outlines, no-drill areas and the wall
+
+Anywhere among its holes, a file may have one `outline` line, for the part's edge, and any number of
+`nodrill` lines, for welds, ribs and windows. Either word is followed by either shape:
+
+    outline polygon 0 0  300 0  300 100  100 100  100 300  0 300
+    nodrill circle 50 50 12.5
+
+A circle takes the same numbers as a hole. A polygon takes three or more corners in whole numbers,
+either way round, and the last joins the first. It may be concave, but no corner may be repeated, and
+its sides may not cross or touch. No hole's center may be outside its file's outline, though it may
+be on the edge. Areas may overlap anything. Without an outline the plate is endless. The bracket's
+shapes are checked, but have no effect.
+
+Each hole to drill has to be wholly inside the outline and wholly outside every area, with its rim at
+least the wall away from the outline, each area and each of the plate's holes. A gap that equals the
+wall is enough, but touching never is. A hole that lines up needs none of this, and no wall is needed
+between two new holes. If these limits remove any placement, a line under the heading counts each
+under the first reason that applies:
+
+    Left out: 1,360 by the outline, 144 by no-drill areas, 892 by walls to holes.
+
+Gaps are judged at the exact position, and the "about" position may be up to 0.00071 from it. So a
+wall of 0.001 keeps a hole clear when it's drilled at its "about" position.
+
+### Speed
 
 On four cores, 8 holes on a grid of 10,000 take about 2 seconds and 230 MB to find half a million
 placements. Grids on grids are slow: 100 holes on 900 take about a minute. `--top` only saves the
 printing. Name the part with fewer holes first, since every pair of the bracket's holes is kept in
 memory: a bracket of 10,000 holes can take minutes, or 7 GB.
 
+An outline of 100 corners and 20 areas add about a second to a plate of 10,000 holes. Sides that run
+across the whole plate cost the most: 2,000 of them take about 20 seconds.
+
 ## What's proved
 
-These hold for any two patterns and any tolerance. They don't say that the program finishes.
+These hold for any two patterns, any tolerance and any wall. They don't say that the program finishes.
 
-**Reading.** If a file is accepted, each line that isn't blank or a comment gives a hole with that
-line's numbers, and there are no other holes. A line here is one that ends with LF or CR LF.
+**Reading.** If a file is accepted, each line that isn't blank or a comment gives a hole, the
+outline or an area with that line's numbers, and there are no others. A line here is one that ends
+with LF or CR LF.
 
 **The search.**
 
@@ -62,6 +95,18 @@ line's numbers, and there are no other holes. A line here is one that ends with 
   as many places as you like. How far rounding can move a real number's sums is written out in
   src/proofs/any_angle.stet, and that part is only proved for fractions.
 - Each count of matches is right, and the placements are in order of it, most first.
+
+**The limits.**
+
+- A placement that's found is kept just when each hole to drill is inside the outline, is outside
+  every area, and leaves the wall, without touching, to each of those and to each of the plate's
+  holes. For a polygon, that's the gap to every point of its sides that has rational coordinates, as
+  the nearest one does. "Inside a polygon" here means that a ray from the hole's center crosses an
+  odd number of sides. That this is the inside that you'd see is only tested.
+- Every placement within the limits is kept exactly once, and in the order in which it was ranked.
+- Each of the others is counted once, under the first reason that it fails. Those kept and those
+  counted add up to those found. With no shapes and no wall, all are kept.
+- The "Left out" line gives those three counts, and is empty just when they're all 0.
 
 **The words for a placement, and for each of its holes.**
 
@@ -80,10 +125,11 @@ The program would crash, and not print a wrong answer, if one of these failed:
 ## What's only tested
 
 - That a valid file is accepted, and what's said about one that isn't; the options; the exit codes.
-- That a comment is refused if another kind of line break could hide a hole in it.
-- That the search is given the bracket, the plate and the tolerance that you named.
-- Putting the words above together into the list: the heading, `--top`, each entry's number and
-  count, and that each hole of the bracket gets its line.
+- That a tangled polygon, a repeated corner or a hole outside the outline is refused.
+- That a comment or a shape is refused if another kind of line break could hide a hole in it.
+- That the search is given the bracket, the plate, the tolerance and the wall that you named.
+- Putting the words above together into the list: that just the kept placements are printed, the
+  heading, `--top`, each entry's number and count, and that each hole of the bracket gets its line.
 - The size of each drill, the degrees after "about", that fractions are in lowest terms, and that
   decimals are given just when a position isn't whole.
 - That the program finishes without a crash.
@@ -91,5 +137,6 @@ The program would crash, and not print a wrong answer, if one of these failed:
 The tests run the command on drawn patterns of up to 12 and 36 holes, out to the ends of 64 bits.
 They read its text back, lay the bracket as described above, and check every line in arithmetic of
 their own (src/builder.tests). The placements are compared with a model that tries every pair of
-holes, and for centers from -10 to 10, with one that tries every turn. The built program is also run
-on a plate of 10,000 holes, and timed with wide holes among them.
+holes, and for centers from -10 to 10, with one that tries every turn. Lists with shapes and a wall are
+compared with a model that measures every gap (src/limits_model.tests). The built program is also run
+on a plate of 10,000 holes, and timed with wide holes among them, and with 100 corners and 20 areas.
