@@ -35,6 +35,6 @@ None. The owner settled the earlier ones, and the answers are among the rules be
   hole that's outside the outline.
 - Placements with as many matches are listed face up first, and then by exact angle from 0 up to
   360. An angle just under 360 comes last, and is printed as "about 360.000".
-- Lines end with LF or CR LF. A comment or a shape that goes on after any other line break (CR alone,
-  a form feed, a vertical tab, U+0085, U+2028 or U+2029) is refused, as it may hide a hole.
+- Lines end with LF or CR LF. A comment or a shape that goes on after any other line break (CR
+  alone, a form feed, a vertical tab, U+0085, U+2028 or U+2029) is refused, as it may hide a hole.
 - A pipe that's named as both files is read once, and its pattern is laid over itself.

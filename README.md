@@ -48,16 +48,16 @@ Anywhere among its holes, a file may have one `outline` line, for the part's edg
     nodrill circle 50 50 12.5
 
 A circle takes the same numbers as a hole. A polygon takes three or more corners in whole numbers,
-either way round, and the last joins the first. It may be concave, but no corner may be repeated, and
-its sides may not cross or touch. No hole's center may be outside its file's outline, though it may
-be on the edge. Areas may overlap anything. Without an outline the plate is endless. The bracket's
-shapes are checked, but have no effect.
+either way round, and the last joins the first. It may be concave, but no corner may be repeated,
+and its sides may not cross or touch. No hole's center may be outside its file's outline, though it
+may be on the edge. Areas may overlap anything. Without an outline the plate is endless. The
+bracket's shapes are checked, but have no effect.
 
-Each hole to drill has to be wholly inside the outline and wholly outside every area, with its rim at
-least the wall away from the outline, each area and each of the plate's holes. A gap that equals the
-wall is enough, but touching never is. A hole that lines up needs none of this, and no wall is needed
-between two new holes. If these limits remove any placement, a line under the heading counts each
-under the first reason that applies:
+Each hole to drill has to be wholly inside the outline and wholly outside every area, with its rim
+at least the wall away from the outline, each area and each of the plate's holes. A gap that equals
+the wall is enough, but touching never is. A hole that lines up needs none of this, and no wall is
+needed between two new holes. If these limits remove any placement, a line under the heading counts
+each under the first reason that applies:
 
     Left out: 1,360 by the outline, 144 by no-drill areas, 892 by walls to holes.
 
@@ -76,7 +76,8 @@ across the whole plate cost the most: 2,000 of them take about 20 seconds.
 
 ## What's proved
 
-These hold for any two patterns, any tolerance and any wall. They don't say that the program finishes.
+These hold for any two patterns, any tolerance and any wall. They don't say that the program
+finishes.
 
 **Reading.** If a file is accepted, each line that isn't blank or a comment gives a hole, the
 outline or an area with that line's numbers, and there are no others. A line here is one that ends
@@ -137,6 +138,7 @@ The program would crash, and not print a wrong answer, if one of these failed:
 The tests run the command on drawn patterns of up to 12 and 36 holes, out to the ends of 64 bits.
 They read its text back, lay the bracket as described above, and check every line in arithmetic of
 their own (src/builder.tests). The placements are compared with a model that tries every pair of
-holes, and for centers from -10 to 10, with one that tries every turn. Lists with shapes and a wall are
-compared with a model that measures every gap (src/limits_model.tests). The built program is also run
-on a plate of 10,000 holes, and timed with wide holes among them, and with 100 corners and 20 areas.
+holes, and for centers from -10 to 10, with one that tries every turn. Lists with shapes and a wall
+are compared with a model that measures every gap (src/limits_model.tests). The built program is
+also run on a plate of 10,000 holes, and timed with wide holes among them, and with 100 corners and
+20 areas.

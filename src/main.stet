@@ -12,7 +12,8 @@ import ./search { Job }
 import ./wall { Wall }
 
 // Lists every way to lay a bracket on a plate so that two or more holes line up.
-// Each file has a line "X Y DIAMETER" for each hole.
+// Each file has a line "X Y DIAMETER" for each hole. It may also have one "outline SHAPE"
+// and any number of "nodrill SHAPE", where SHAPE is "circle X Y DIAMETER" or "polygon X Y X Y ...".
 data Options {
   bracket: cli.File,         // the holes of the part that's moved
   plate: cli.File,           // the holes of the part that stays still, and may be drilled
