@@ -1,7 +1,10 @@
 # Notes
 
 ## Open questions about the spec
-None. The owner settled the earlier ones, and the answers are among the rules below.
+- Should `--oversize` remove a placement whose new hole only has room at the bracket's own size? Its
+  ticket speaks only of the "drill" lines, and says that the list gains no new lines. But rules 3
+  and 4 are about the hole that's drilled, so for now such a placement is removed. If that's by rule
+  4, rule 8 has it counted, which can bring a "Left out" line to a list that had none.
 
 ## Rules that must always hold
 1. A hole that's said to line up has exactly the center of a plate hole, and a compatible size.
@@ -13,8 +16,12 @@ None. The owner settled the earlier ones, and the answers are among the rules be
 6. No placement is listed twice.
 7. The placements with the most matches come first.
 8. Those listed and those counted as left out add up to the list with no shapes and no wall, and
-   those listed keep that list's order and wording.
+   those listed keep that list's order and wording. Both lists are at the same oversize.
 9. With no shapes and no wall, nothing is left out but by rule 3, and there's no "Left out" line.
+10. A "drill" line gives the very size to drill: exactly the bracket hole's diameter plus the
+    oversize. Rules 3 and 4 hold of a hole of that size.
+11. Whether a hole lines up never depends on the oversize.
+12. An oversize of 0, which is the default, changes no list.
 
 ## Other rules that a user would notice
 - Two placements are distinct if the side, the turn or the shift differs. So a symmetric bracket is
@@ -23,12 +30,15 @@ None. The owner settled the earlier ones, and the answers are among the rules be
   so it breaks in, and the placement is rejected.
 - Two new holes may overlap each other, as a keyhole in the bracket needs them to. But if one end of
   a keyhole lines up, the other would break into it, and that's rejected.
+- Two new holes may also overlap where it's only the oversize that makes them.
 - Holes in one file may overlap, but two with the same center are refused. A plate hole can line up
   even if it's wholly inside a wider one.
 - The wall is also needed between a new hole and a plate hole that lines up in that placement.
 - A file with fewer than two holes is valid, and gives no placements.
-- Coordinates, and diameters and the wall in millionths, have to fit in 64 bits. Input is never
-  rounded.
+- Coordinates, and diameters, the wall and the oversize in millionths, have to fit in 64 bits. Input
+  is never rounded.
+- An oversize is refused if it takes any of the bracket's diameters above 9223372036854.775807, even
+  one that's never drilled. A fault in either file is reported first.
 - The words `outline`, `nodrill`, `circle` and `polygon` are in lower case.
 - A polygon that ends with its first corner again is refused, for a repeated corner.
 - A refusal names the first line that's wrong in itself. Only if there's none does it name the first
