@@ -16,7 +16,11 @@ pub data LeftOut { outline: Size = 0, no_drill: Size = 0, thin_wall: Size = 0 }
 pub data Listing { fits: List<Fit>, left_out: LeftOut }
 
 spec fn drilling(job: Job, placement: Placement, hole: Hole) -> Drilling {
-  Drilling { at: placement.image(hole.center), diameter: hole.diameter.units, wall: job.wall.units }
+  Drilling {
+    at: placement.image(hole.center),
+    diameter: job.drilled_units(hole),
+    wall: job.wall.units,
+  }
 }
 
 // The three limits. A hole that lines up needs none of them.
@@ -81,7 +85,7 @@ fn new_holes(job: Job, placement: Placement) -> List<NewHole> {
   var holes = List<NewHole>()
   for hole in job.bracket.holes {
     if job.landing(placement, hole) is :lines_up(_) { continue }
-    holes.push(NewHole(placement.place(hole.center), hole.diameter, job.wall))
+    holes.push(NewHole(placement.place(hole.center), job.drill_size(hole), job.wall))
   }
 
   holes

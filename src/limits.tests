@@ -1,14 +1,16 @@
 import ./holes { Pattern }
 import ./plate { Plate }
+import ./search { Oversize }
 import ./wall { Wall }
 
 // Returns how many placements are listed, and then how many are left out for each reason.
-fn tally(moved: Str, plate: Str, wall: Wall = 0) -> List<Int> {
+fn tally(moved: Str, plate: Str, wall: Wall = 0, oversize: Oversize = 0) -> List<Int> {
   Listing { fits, left_out } = listing(Job {
     bracket: Pattern.parse(moved),
     plate: Plate.new(Pattern.parse(plate)),
     tolerance: 0,
     wall,
+    oversize,
   })
 
   [fits.size, left_out.outline, left_out.no_drill, left_out.thin_wall]
@@ -93,4 +95,27 @@ test "a hole may not touch the outline, or lie in its hollow" {
   expect tally(bracket, pair + "outline polygon 0 -24  30 -24  30 23  0 23") == [1, 1, 0, 0]
   expect tally(bracket, pair + "outline polygon 0 -30  30 -30  30 40  20 40  20 9  1 9  1 40  0 40")
     == [1, 1, 0, 0]
+}
+
+test "each limit is measured from the rim of the oversize hole" {
+  // Each of these is 7 from the rim of the bracket's own hole at (10, 20).
+  (obstacle, counts) = each(
+    ("outline circle 10 -30 120", [1, 1, 0, 0]),
+    ("outline polygon -9 -40  40 -40  40 30  -9 30", [1, 1, 0, 0]),
+    ("nodrill circle 10 31 2", [1, 0, 1, 0]),
+    ("nodrill polygon 0 30  20 30  10 40", [1, 0, 1, 0]),
+    ("10 31 2", [1, 0, 0, 1]),
+  )
+  expect tally(bracket, pair + obstacle, wall: 1, oversize: 12) == [2, 0, 0, 0]
+  expect tally(bracket, pair + obstacle, wall: 1, oversize: 12.000001) == counts
+}
+
+test "an oversize hole that breaks in is rejected, and isn't counted as left out" {
+  expect tally(bracket, pair + "10 31 2", oversize: 13.999999) == [2, 0, 0, 0]
+  expect tally(bracket, pair + "10 31 2", wall: each(0, 1), oversize: 14) == [1, 0, 0, 0]
+}
+
+test "holes that line up aren't opened up, and two oversize holes may overlap" {
+  expect tally(pair, pair + "3 0 1\noutline circle 15 0 30", wall: 1, oversize: 100) == [2, 0, 0, 0]
+  expect tally(bracket + "17 20 6", pair, oversize: 2) == [2, 0, 0, 0]
 }

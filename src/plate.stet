@@ -19,11 +19,11 @@ pub spec fn is_match(at: Position, diameter: Diameter, tolerance: Tolerance, oth
 }
 
 // Two holes meet if twice the distance between their centers is at most the sum of their diameters.
-// Both sides are squared, and counted in millionths.
-pub spec fn meets(at: Position, diameter: Diameter, other: Hole) -> Bool {
+// Both sides are squared, and counted in millionths, as the diameter is.
+pub spec fn meets(at: Position, diameter: Int, other: Hole) -> Bool {
   (dx, dy) = (at.x - other.center.x * at.over, at.y - other.center.y * at.over)
   square(2_000_000 * dx) + square(2_000_000 * dy)
-    <= square((diameter.units + other.diameter.units) * at.over)
+    <= square((diameter + other.diameter.units) * at.over)
 }
 
 pub spec fn is_left_to_right(holes: [Hole]) -> Bool {
@@ -107,7 +107,7 @@ pub fn are_compatible(a: Diameter, b: Diameter, tolerance: Tolerance) -> Bool {
 
 // Returns true if a hole of this diameter at the spot would overlap or touch the other.
 fn would_meet(spot: Spot, diameter: Diameter, other: Hole) -> Bool {
-  claim result == meets(spot.position(), diameter, other)
+  claim result == meets(spot.position(), diameter.units, other)
 
   // The gap and the radii are both multiplied by the denominator and by units_per_radius.
   gap = spot.numerator.sub(Vector.to(other.center).scaled(spot.denominator))
@@ -128,6 +128,7 @@ fn Group.landing(
   y: i128,
   diameter: Diameter,
   tolerance: Tolerance,
+  drill: Diameter,
 ) -> Landing {
   spec at = spot.position()
   proved require is_floor(x, at.x, at.over) and is_floor(y, at.y, at.over)
@@ -136,30 +137,30 @@ fn Group.landing(
     @holes.has(hole) and is_match(at, diameter, tolerance, hole)
   }
 
-  claim (result is :needs_drilling) == every hole in @holes { not meets(at, diameter, hole) }
+  claim (result is :needs_drilling) == every hole in @holes { not meets(at, drill.units, hole) }
 
-  longest_reach = reach(diameter, @widest)
+  longest_reach = reach(drill, @widest)
   var meets_a_hole = false
   nearby = strip(@holes, x, longest_reach)
   prove every hole in @holes {
-    if meets(at, diameter, hole) {
+    if meets(at, drill.units, hole) {
       nearby.has(hole) and y - longest_reach <= hole.center.y <= y + longest_reach
     }
   } by {
-    far_holes_are_clear(at, x, y, diameter, hole, longest_reach)
+    far_holes_are_clear(at, x, y, drill, hole, longest_reach)
   }
 
   prove every hole in @holes {
     if at.is_on(hole.center) {
-      hole.center.x == x and hole.center.y == y and meets(at, diameter, hole)
+      hole.center.x == x and hole.center.y == y and meets(at, drill.units, hole)
     }
   } by {
-    a_shared_center(at, x, y, diameter, hole)
+    a_shared_center(at, x, y, drill, hole)
   }
 
   for index, hole in nearby {
     invariant every seen in nearby[..index] { not is_match(at, diameter, tolerance, seen) }
-    invariant meets_a_hole == any seen in nearby[..index] { meets(at, diameter, seen) }
+    invariant meets_a_hole == any seen in nearby[..index] { meets(at, drill.units, seen) }
 
     center = hole.center
     if center.y + longest_reach < y or center.y - longest_reach > y { continue }
@@ -169,26 +170,33 @@ fn Group.landing(
       if are_compatible(diameter, hole.diameter, tolerance) { return :lines_up(hole) }
     }
 
-    meets_a_hole = meets_a_hole or would_meet(spot, diameter, hole)
+    meets_a_hole = meets_a_hole or would_meet(spot, drill, hole)
   }
 
   if meets_a_hole { :breaks_in } else { :needs_drilling }
 }
 
-pub fn Plate.landing(self, spot: Spot, diameter: Diameter, tolerance: Tolerance) -> Landing {
+// A hole lines up by its own diameter. If it doesn't, it's the drill that has to be clear.
+pub fn Plate.landing(
+  self,
+  spot: Spot,
+  diameter: Diameter,
+  tolerance: Tolerance,
+  drill: Diameter,
+) -> Landing {
   spec at = spot.position()
   claim (result is :lines_up(_)) == any hole in @holes { is_match(at, diameter, tolerance, hole) }
   claim if result is :lines_up(hole) {
     @holes.has(hole) and is_match(at, diameter, tolerance, hole)
   }
 
-  claim (result is :needs_drilling) == every hole in @holes { not meets(at, diameter, hole) }
+  claim (result is :needs_drilling) == every hole in @holes { not meets(at, drill.units, hole) }
 
   x = floor(spot.numerator.x, spot.denominator)
   y = floor(spot.numerator.y, spot.denominator)
   var meets_a_hole = false
   for group in @groups {
-    match group.landing(spot, x, y, diameter, tolerance) {
+    match group.landing(spot, x, y, diameter, tolerance, drill) {
       :lines_up(hole) => return :lines_up(hole)
       :breaks_in => meets_a_hole = true
       :needs_drilling => {}

@@ -8,9 +8,10 @@ fn land(
   diameter: Diameter,
   denominator: Int = 1,
   tolerance: Tolerance = 0,
+  oversize: Length = 0,
 ) -> Landing {
   spot = Spot { numerator: Vector.to(Point { x, y }), denominator: Integer.from_int(denominator) }
-  Plate.new(Pattern.parse(plate)).landing(spot, diameter, tolerance)
+  Plate.new(Pattern.parse(plate)).landing(spot, diameter, tolerance, diameter + oversize)
 }
 
 test "a hole lines up with one that has its center and its size" {
@@ -34,6 +35,17 @@ test "touching breaks in, but the thinnest wall doesn't" {
   (x, y) = (each(-3, 3), each(-4, 4))
   expect land("0 0 6", x, y, 4) == :breaks_in
   expect land("0 0 6", x, y, 3.999999) == :needs_drilling
+}
+
+test "it's the drill that breaks in, however much wider than the bracket's hole it is" {
+  (x, y) = (each(-30, 30), each(-40, 40))
+  expect land("0 0 6", x, y, 4, oversize: 90) == :breaks_in
+  expect land("0 0 6", x, y, 4, oversize: 89.999999) == :needs_drilling
+}
+
+test "the drill's size neither makes nor spoils a match" {
+  expect land("0 0 4\n5 0 4", 0, 0, 4, oversize: 3) is :lines_up(_)
+  expect land("0 0 7", 0, 0, 4, oversize: 3) == :breaks_in
 }
 
 test "a wide hole is found beyond nearer ones, and one inside it breaks in" {

@@ -59,14 +59,14 @@ fn instruction(job: Job, placement: Placement, hole: Hole) -> Text {
   } else {
     job.is_clear(placement, hole) and any position: Text {
       says_position(position.bytes, at)
-        and result == "drill {diameter_text(hole.diameter)} at {position}"
+        and result == "drill {diameter_text(job.drill_size(hole))} at {position}"
     }
   }
 
   match job.landing(placement, hole) {
     :lines_up(partner) => "lines up with {point_text(partner.center)}"
     :needs_drilling =>
-      "drill {diameter_text(hole.diameter)} at {spot_text(placement.place(hole.center))}"
+      "drill {diameter_text(job.drill_size(hole))} at {spot_text(placement.place(hole.center))}"
     :breaks_in => panic("a fit never breaks into a hole")
   }
 }

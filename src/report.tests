@@ -1,9 +1,10 @@
 import ./holes { Pattern }
 import ./plate { Plate }
+import ./search { Oversize }
 
-fn entries(bracket_text: Str, plate: Str) -> List<Text> {
+fn entries(bracket_text: Str, plate: Str, oversize: Oversize = 0) -> List<Text> {
   bracket = Pattern.parse(bracket_text)
-  job = Job { bracket, plate: Plate.new(Pattern.parse(plate)), tolerance: 0 }
+  job = Job { bracket, plate: Plate.new(Pattern.parse(plate)), tolerance: 0, oversize }
   job.fits().map(fit => entry(1, fit, job))
 }
 
@@ -28,6 +29,13 @@ test "a position between whole numbers is given exactly, and as a decimal" {
       (0, 21): drill 3.25 at (416/5, 563/5), about (83.200, 112.600)
 
     """
+}
+
+test "the oversize is added to the size to drill, and changes no other word" {
+  (bracket, plate) = ("0 0 4\n50 0 5\n0 21 9.75", "100 100 4\n130 140 5")
+  (oversize, size) = each((Oversize(0.25), "10"), (Oversize(0.000001), "9.750001"))
+  expect entries(bracket, plate, oversize)
+    == entries(bracket, plate).map(text => text.replace("drill 9.75 ", "drill {size} "))
 }
 
 test "a flipped bracket is mirrored before it's turned" {

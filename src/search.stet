@@ -3,14 +3,23 @@
 import big { Integer }
 import parallel
 import ./exact { distance_squared, square, squared_distance }
-import ./holes { Hole, Pattern, Point, has_distinct_centers }
+import ./holes { Diameter, Hole, Length, Pattern, Point, has_distinct_centers }
 import ./placement { Placement, Side }
 import ./plate { Landing, Plate, Tolerance, are_compatible, is_match, judged_alike, meets, strip }
 import ./wall { Wall }
 
 part proofs/search
 
-pub data Job { bracket: Pattern, plate: Plate, tolerance: Tolerance, wall: Wall = 0 }
+// How much larger in diameter a new hole is drilled than the bracket's.
+pub type Oversize = Length where it >= 0, "can't be negative"
+
+pub data Job {
+  bracket: Pattern,
+  plate: Plate,
+  tolerance: Tolerance,
+  wall: Wall = 0,
+  oversize: Oversize = 0,
+}
 
 // A usable placement, and how many holes line up. There can be millions, so the landings aren't
 // kept, and are worked out again for the fits that are printed.
@@ -23,10 +32,13 @@ pub spec fn Job.lines_up(self, placement: Placement, hole: Hole) -> Bool {
   }
 }
 
+// The diameter that's drilled for one of the bracket's holes, in millionths.
+pub spec fn Job.drilled_units(self, hole: Hole) -> Int { hole.diameter.units + @oversize.units }
+
 pub spec fn Job.is_clear(self, placement: Placement, hole: Hole) -> Bool {
   opaque
   every other in @plate.holes {
-    not meets(placement.image(hole.center), hole.diameter, other)
+    not meets(placement.image(hole.center), @drilled_units(hole), other)
   }
 }
 
@@ -57,6 +69,12 @@ pub spec fn has_ties_in_order(fits: [Fit]) -> Bool {
   }
 }
 
+pub fn Job.drill_size(self, hole: Hole) -> Diameter {
+  claim result.units == @drilled_units(hole)
+
+  hole.diameter + @oversize
+}
+
 // Returns what one of the bracket's holes lands on.
 pub fn Job.landing(self, placement: Placement, hole: Hole) -> Landing {
   claim (result is :lines_up(_)) == @lines_up(placement, hole)
@@ -66,7 +84,7 @@ pub fn Job.landing(self, placement: Placement, hole: Hole) -> Landing {
       and is_match(placement.image(hole.center), hole.diameter, @tolerance, other)
   }
 
-  @plate.landing(placement.place(hole.center), hole.diameter, @tolerance)
+  @plate.landing(placement.place(hole.center), hole.diameter, @tolerance, @drill_size(hole))
 }
 
 // The positions of two of the bracket's holes in its list.

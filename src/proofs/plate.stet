@@ -16,7 +16,7 @@ proof fn far_holes_are_clear(
 ) {
   require at.over > 0, is_floor(x, at.x, at.over), is_floor(y, at.y, at.over)
   require diameter.units + other.diameter.units < far * 2_000_000
-  claim if meets(at, diameter, other) {
+  claim if meets(at, diameter.units, other) {
     x - far <= other.center.x <= x + far and y - far <= other.center.y <= y + far
   }
 
@@ -34,19 +34,19 @@ proof fn far_holes_are_clear(
 proof fn a_shared_center(at: Position, x: Int, y: Int, diameter: Diameter, other: Hole) {
   require at.over > 0, is_floor(x, at.x, at.over), is_floor(y, at.y, at.over)
   claim if at.is_on(other.center) {
-    other.center.x == x and other.center.y == y and meets(at, diameter, other)
+    other.center.x == x and other.center.y == y and meets(at, diameter.units, other)
   }
 }
 
 // What a hole finds doesn't depend on how its position's fractions are written.
-pub proof fn judged_alike(a: Position, b: Position, diameter: Diameter, other: Hole) {
+pub proof fn judged_alike(a: Position, b: Position, diameter: Int, other: Hole) {
   require a.over > 0, b.over > 0, a.is_same_as(b)
   claim a.is_on(other.center) == b.is_on(other.center)
   claim meets(a, diameter, other) == meets(b, diameter, other)
 
   (a_x, a_y) = (a.x - other.center.x * a.over, a.y - other.center.y * a.over)
   (b_x, b_y) = (b.x - other.center.x * b.over, b.y - other.center.y * b.over)
-  diameters = diameter.units + other.diameter.units
+  diameters = diameter + other.diameter.units
   squares_alike(2_000_000 * a_x, a.over, 2_000_000 * b_x, b.over)
   squares_alike(2_000_000 * a_y, a.over, 2_000_000 * b_y, b.over)
   squares_alike(diameters * a.over, a.over, diameters * b.over, b.over)

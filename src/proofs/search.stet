@@ -80,9 +80,9 @@ pub proof fn Job.hole_fares_alike(self, one: Placement, other: Placement, hole: 
   (a, b) = (one.image(hole.center), other.image(hole.center))
   prove every target in @plate.holes {
     a.is_on(target.center) == b.is_on(target.center)
-      and meets(a, hole.diameter, target) == meets(b, hole.diameter, target)
+      and meets(a, @drilled_units(hole), target) == meets(b, @drilled_units(hole), target)
   } by {
-    judged_alike(a, b, hole.diameter, target)
+    judged_alike(a, b, @drilled_units(hole), target)
   }
 }
 
@@ -120,8 +120,8 @@ proof fn Job.suggestion_stands_for(
   } else if suggested.is_same_as(wanted) and @is_usable(suggested) and @leads(suggested, pair) {
     @fares_alike(suggested, wanted, pair)
     suggested.lands_alike(wanted, a.center)
-    judged_alike(suggested.image(a.center), wanted.image(a.center), a.diameter, p)
-    judged_alike(suggested.image(b.center), wanted.image(b.center), b.diameter, q)
+    judged_alike(suggested.image(a.center), wanted.image(a.center), a.diameter.units, p)
+    judged_alike(suggested.image(b.center), wanted.image(b.center), b.diameter.units, q)
   }
 }
 
