@@ -1,4 +1,4 @@
-// holematch BRACKET PLATE [--tolerance LENGTH] [--wall LENGTH] [--top N]
+// holematch BRACKET PLATE [--tolerance LENGTH] [--wall LENGTH] [--oversize LENGTH] [--top N]
 //
 // Reads the two patterns, searches, and prints the placements.
 import cli
@@ -8,7 +8,7 @@ import ./holes { InvalidLine, Pattern }
 import ./limits { Listing, listing }
 import ./plate { Plate, Tolerance }
 import ./report
-import ./search { Job }
+import ./search { Job, Oversize }
 import ./wall { Wall }
 
 // Lists every way to lay a bracket on a plate so that two or more holes line up.
@@ -19,6 +19,7 @@ data Options {
   plate: cli.File,           // the holes of the part that stays still, and may be drilled
   tolerance: Tolerance = 0,  // how much the diameters of matching holes may differ
   wall: Wall = 0,            // the least metal to leave around a new hole
+  oversize: Oversize = 0,    // how much larger in diameter to drill a new hole than the bracket's
   top: Count?,               // print only the best N placements
 }
 
@@ -29,6 +30,7 @@ Options is cli.Cli {
   plate as "PLATE",
   tolerance as "--tolerance LENGTH",
   wall as "--wall LENGTH",
+  oversize as "--oversize LENGTH",
   top as "--top N"
 }
 
@@ -50,11 +52,31 @@ fn is_one_pipe(options: Options) -> Bool {
   }
 }
 
+// Each size to drill has to be one that a file could hold.
+fn check_oversize(bracket: Pattern, oversize: Oversize) {
+  claim fails
+    == any hole in bracket.holes { hole.diameter.units + oversize.units > Int.max_value() }
+
+  if bracket.holes.any(hole => hole.diameter.units.checked_add(oversize.units) is none) {
+    fail Failure.bad_input(
+      "--oversize: adding it to a hole of the bracket gives too large a diameter"
+    )
+  }
+}
+
 // Returns true if there's a placement.
 fn run(options: Options) -> Bool {
   bracket = read_pattern(options.bracket)
   plate = Plate.new(if is_one_pipe(options) { bracket } else { read_pattern(options.plate) })
-  job = Job { bracket, plate, tolerance: options.tolerance, wall: options.wall }
+  check_oversize(bracket, options.oversize)
+  job = Job {
+    bracket,
+    plate,
+    tolerance: options.tolerance,
+    wall: options.wall,
+    oversize: options.oversize,
+  }
+
   Listing { fits, left_out } = listing(job)
   shown = fits.first_items(options.top else fits.size)
   io.with_stdout(add => {
