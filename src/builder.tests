@@ -99,9 +99,10 @@ fn follow_line(line: Str, hole: Circle, laying: Laying, case: Case) -> Bool {
   }
 
   (size, position) = around(after(instruction, "drill "), " at ")
-  expect size == length_text(hole.millionths).trim_end_chars("0").trim_suffix(".")
+  drill = hole.millionths + case.oversize
+  expect size == length_text(drill).trim_end_chars("0").trim_suffix(".")
   expect read_mark(position) == at
-  expect case.plate.all(other => leaves_a_wall(at, hole.millionths, other))
+  expect case.plate.all(other => leaves_a_wall(at, drill, other))
   false
 }
 

@@ -5,10 +5,14 @@ import random
 
 pub data Circle { x: Int, y: Int, millionths: Int }
 
-// The tolerance is in millionths too.
-pub data Case { bracket: List<Circle>, plate: List<Circle>, tolerance: Int }
+// The tolerance and the oversize are in millionths too.
+pub data Case { bracket: List<Circle>, plate: List<Circle>, tolerance: Int, oversize: Int = 0 }
 
 pub fn length_text(millionths: Int) -> Text { decimal.text(millionths, 6) }
+
+pub fn Case.options(self) -> Text {
+  "--tolerance {length_text(@tolerance)} --oversize {length_text(@oversize)}"
+}
 
 pub fn file_text(circles: [Circle]) -> Text {
   circles.map(hole => "{hole.x} {hole.y} {length_text(hole.millionths)}\n").join("")

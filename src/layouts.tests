@@ -112,6 +112,4 @@ pub fn Layout.plate_text(self) -> Text {
   text
 }
 
-pub fn Layout.options(self) -> Text {
-  "--tolerance {length_text(@case.tolerance)} --wall {length_text(@limits.wall)}"
-}
+pub fn Layout.options(self) -> Text { "{@case.options()} --wall {length_text(@limits.wall)}" }

@@ -93,7 +93,8 @@ pub fn verdict(laying: Laying, case: Case, limits: Limits) -> Verdict {
   for hole in case.bracket {
     at = laying.lay(hole)
     if case.plate.any(other => lines_up(at, hole.millionths, other, case.tolerance)) { continue }
-    drilled.push(Drilled { at, radius: radius(hole.millionths), wall: length(limits.wall) })
+    drill = hole.millionths + case.oversize
+    drilled.push(Drilled { at, radius: radius(drill), wall: length(limits.wall) })
   }
 
   if limits.outline is some(outline) and drilled.any(hole => not hole.is_inside(outline)) {

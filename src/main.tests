@@ -1,7 +1,7 @@
 // These tests run the real main on a simulated machine.
 import server/scenarios { CommandResult, run_command, start_command, write_file }
 import ./builder
-import ./cases { Case, Circle, Scale, draw_case, draw_extreme_case, file_text, length_text }
+import ./cases { Case, Circle, Scale, draw_case, draw_extreme_case, file_text }
 import ./layouts { Layout, Zoom, draw_layout }
 import ./limits_model { Figure, Limits, Verdict, verdict }
 import ./pair_model
@@ -189,7 +189,7 @@ test "the README's example" with scenarios {
 fn run_case(case: Case, options: Str = "") -> CommandResult {
   write_file("bracket", file_text(case.bracket))
   write_file("plate", file_text(case.plate))
-  run_command("bracket plate --tolerance {length_text(case.tolerance)}{options}")
+  run_command("bracket plate {case.options()}{options}")
 }
 
 test "a builder who follows the printed text gets a bracket that fits" (seed: u64, scale: Scale)
@@ -216,6 +216,48 @@ test "the largest and smallest numbers give the model's placements too" (seed: u
     case = draw_extreme_case(seed)
     entries = builder.follow_all(run_case(case).stdout, case)
     expect Set.of(entries.map(entry => entry.laying)) == pair_model.layings(case)
+  })
+}
+
+// Expects the model's placements. Each has to be in the list with no oversize too, with the same
+// matches and in the same order. Returns how many of that list are gone.
+fn compare_with_oversize(case: Case, oversize: Int) -> Int {
+  wider = Case { ..case, oversize }
+  entries = builder.follow_all(run_case(wider).stdout, wider)
+  expected = pair_model.layings(wider)
+  expect entries.size == expected.size
+
+  plain = builder.follow_all(run_case(case).stdout, case)
+  expect entries == plain.filter(entry => expected.has(entry.laying))
+  plain.size - entries.size
+}
+
+const oversizes = [1, 250_000, 2_000_000, 15_000_000]
+
+test "an oversize removes just the placements that it makes break in" (seed: u64, scale: Scale)
+    with scenarios {
+  with_tool(() => {
+    _ = compare_with_oversize(draw_case(seed, scale), oversizes[Int(seed % 4)])
+  })
+}
+
+// The test above would pass if no drill ever broke in.
+test "an oversize does remove some of the drawn placements" with scenarios {
+  with_tool(() => {
+    var removed = 0
+    for seed in 0..20 {
+      removed += compare_with_oversize(draw_case(u64(seed), :crowded), 2_000_000)
+    }
+
+    expect removed > 0
+  })
+}
+
+test "the largest oversize gives the model's placements too" (seed: u64) with scenarios {
+  with_tool(() => {
+    case = draw_extreme_case(seed)
+    widest = case.bracket.map(hole => hole.millionths).max() else panic("a drawn bracket has holes")
+    _ = compare_with_oversize(case, Int.max_value() - widest)
   })
 }
 
@@ -300,6 +342,14 @@ test "the drawn layouts give every verdict" with scenarios {
 
     expect seen.size == if zoom == :utmost { 3 } else { 4 }
   })
+}
+
+test "shapes and a wall judge an oversize hole as the model does" (seed: u64, zoom: Zoom)
+    with scenarios {
+  set_time_limit(120s)
+  var layout = draw_layout(seed, zoom)
+  layout.case.oversize = [1, 1_000_000, 2_000_000][Int(seed % 3)] * zoom.length_factor
+  with_tool(() => { _ = compare_with_limits_model(layout) })
 }
 
 test "the largest shapes and walls give the model's list too" (seed: u64) with scenarios {

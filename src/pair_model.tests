@@ -27,7 +27,9 @@ fn is_listed(laying: Laying, case: Case) -> Bool {
     at = laying.lay(hole)
     if case.plate.any(other => lines_up(at, hole.millionths, other, case.tolerance)) {
       matches += 1
-    } else if not case.plate.all(other => leaves_a_wall(at, hole.millionths, other)) {
+    } else if not case.plate.all(
+      other => leaves_a_wall(at, hole.millionths + case.oversize, other)
+    ) {
       return false
     }
   }

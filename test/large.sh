@@ -16,6 +16,13 @@ printf '0 0 6\n100 75 6\n50 37 3\n' > bracket
 expect_equal "$(head -n 1 out)" '224,992 placements.'
 expect_equal "$(grep -c ': drill 3 at ' out)" 224992
 
+# A little oversize changes only the sizes.
+"$PROGRAM" bracket grid --oversize 0.5 > wider
+sed 's/: drill 3 at /: drill 3.5 at /' out | cmp - wider
+
+# A drill of 30 has no room anywhere between the grid's holes.
+expect_equal "$("$PROGRAM" bracket grid --oversize 27)" 'No placements.'
+
 # This hole lands beyond what 64 bits can hold.
 most=9223372036854775807
 printf '%s\n' "-$most 0 1" "-$most 1 2" "$most 0 3" > bracket
