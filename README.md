@@ -34,6 +34,7 @@ them, so for a center at 12.5 mm, write everything in tenths.
 |-|-|
 | `--tolerance LENGTH` | Diameters match if they differ by at most this. Without it, they must be equal. Centers always have to coincide exactly. |
 | `--wall LENGTH` | The least metal to leave around a new hole. It's 0 without it. |
+| `--oversize LENGTH` | How much larger in diameter you drill a new hole than the bracket's. It's 0 without it. |
 | `--top N` | Prints only the best N placements. |
 
 It exits with 0 if there's a placement, 1 if there's none, 2 for a bad file or option, and 3 if the
@@ -64,6 +65,21 @@ each under the first reason that applies:
 Gaps are judged at the exact position, and the "about" position may be up to 0.00071 from it. So a
 wall of 0.001 keeps a hole clear when it's drilled at its "about" position.
 
+### Drilling oversize
+
+With `--oversize 0.5`, the last line of the first example gives the size that you drill:
+
+    (25, 11): drill 4 at (531/5, 633/5), about (106.200, 126.600)
+
+It's this larger hole that has to clear the plate's holes, stay inside the outline, avoid the areas
+and leave the wall, so an oversize can shorten the list. As always, a placement that would overlap
+or touch one of the plate's holes is dropped without a count, and the others that go are counted on
+the "Left out" line.
+
+A hole that lines up isn't opened up, and whether it does still goes by the two files' diameters and
+the tolerance. An oversize is refused if it's negative, or if adding it to any of the bracket's
+holes gives a diameter that's too large for a file.
+
 ### Speed
 
 On four cores, 8 holes on a grid of 10,000 take about 2 seconds and 230 MB to find half a million
@@ -76,8 +92,9 @@ across the whole plate cost the most: 2,000 of them take about 20 seconds.
 
 ## What's proved
 
-These hold for any two patterns, any tolerance and any wall. They don't say that the program
-finishes.
+These hold for any two patterns, any tolerance, any wall and any oversize that's accepted. They
+don't say that the program finishes. A hole that doesn't line up is judged throughout at the size
+that's drilled, which is exactly its diameter plus the oversize.
 
 **Reading.** If a file is accepted, each line that isn't blank or a comment gives a hole, the
 outline or an area with that line's numbers, and there are no others. A line here is one that ends
@@ -85,7 +102,8 @@ with LF or CR LF.
 
 **The search.**
 
-- A hole lines up exactly when the plate has one with the same center and a compatible size.
+- A hole lines up exactly when the plate has one with the same center and a compatible size. The
+  oversize plays no part in that.
 - A placement never stretches or skews the bracket, and each hole's position is worked out exactly.
 - In each placement found, two or more holes line up, and no other hole overlaps or touches one of
   the plate's.
@@ -128,17 +146,18 @@ The program would crash, and not print a wrong answer, if one of these failed:
 - That a valid file is accepted, and what's said about one that isn't; the options; the exit codes.
 - That a tangled polygon, a repeated corner or a hole outside the outline is refused.
 - That a comment or a shape is refused if another kind of line break could hide a hole in it.
-- That the search is given the bracket, the plate, the tolerance and the wall that you named.
+- That the search is given the bracket, the plate, the tolerance, the wall and the oversize that you
+  named.
 - Putting the words above together into the list: that just the kept placements are printed, the
   heading, `--top`, each entry's number and count, and that each hole of the bracket gets its line.
-- The size of each drill, the degrees after "about", that fractions are in lowest terms, and that
-  decimals are given just when a position isn't whole.
+- Writing each drill's size in digits, the degrees after "about", that fractions are in lowest
+  terms, and that decimals are given just when a position isn't whole.
 - That the program finishes without a crash.
 
 The tests run the command on drawn patterns of up to 12 and 36 holes, out to the ends of 64 bits.
 They read its text back, lay the bracket as described above, and check every line in arithmetic of
 their own (src/builder.tests). The placements are compared with a model that tries every pair of
 holes, and for centers from -10 to 10, with one that tries every turn. Lists with shapes and a wall
-are compared with a model that measures every gap (src/limits_model.tests). The built program is
-also run on a plate of 10,000 holes, and timed with wide holes among them, and with 100 corners and
-20 areas.
+are compared with a model that measures every gap (src/limits_model.tests). That model and the one
+of pairs are tried with an oversize too. The built program is also run on a plate of 10,000 holes,
+and timed with wide holes among them, and with 100 corners and 20 areas.
