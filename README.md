@@ -92,47 +92,44 @@ across the whole plate cost the most: 2,000 of them take about 20 seconds.
 
 ## What's proved
 
-These hold for any two patterns, any tolerance, any wall and any oversize that's accepted. They
-don't say that the program finishes. A hole that doesn't line up is judged throughout at the size
-that's drilled, which is exactly its diameter plus the oversize.
+These hold for any files and options that are accepted. Throughout, a hole to drill is judged at its
+exact position, and not its "about" one, and at its diameter plus the oversize. Nothing keeps two
+new holes apart: they may overlap, even where it's only the oversize that makes them.
 
-**Reading.** If a file is accepted, each line that isn't blank or a comment gives a hole, the
-outline or an area with that line's numbers, and there are no others. A line here is one that ends
-with LF or CR LF.
+**Reading.** Each line that isn't blank or a comment gives a hole, the outline or an area with that
+line's numbers, and none is made up. A line here is one that ends with LF or CR LF.
 
 **The search.**
 
-- A hole lines up exactly when the plate has one with the same center and a compatible size. The
-  oversize plays no part in that.
+- A hole lines up just when the plate has one with the same center, and a diameter within the
+  tolerance. The oversize plays no part in that.
 - A placement never stretches or skews the bracket, and each hole's position is worked out exactly.
-- In each placement found, two or more holes line up, and no other hole overlaps or touches one of
-  the plate's.
-- Every such placement is found exactly once, on either side, at any angle with a rational sine and
-  cosine.
-- No other angle or shift can line up two whole-number centers. The prover has no real numbers, so
-  this is proved of their digits: a placement that lines up two holes agrees with a rational one to
-  as many places as you like. How far rounding can move a real number's sums is written out in
-  src/proofs/any_angle.stet, and that part is only proved for fractions.
-- Each count of matches is right, and the placements are in order of it, most first.
+- In each placement found, two or more holes line up, and no hole to drill overlaps or touches one
+  of the plate's.
+- Every such placement is found exactly once, face up or flipped. That's proved where the cosine,
+  the sine and the origin are fractions. No other placement can line up two holes, but that's only
+  partly proved: the rest is argued in the comments of src/proofs/any_angle.stet.
+- Each count of matches is right, and the placements with the most come first.
 
-**The limits.**
+**The outline, the areas and the wall.**
 
-- A placement that's found is kept just when each hole to drill is inside the outline, is outside
-  every area, and leaves the wall, without touching, to each of those and to each of the plate's
-  holes. For a polygon, that's the gap to every point of its sides that has rational coordinates, as
-  the nearest one does. "Inside a polygon" here means that a ray from the hole's center crosses an
-  odd number of sides. That this is the inside that you'd see is only tested.
-- Every placement within the limits is kept exactly once, and in the order in which it was ranked.
-- Each of the others is counted once, under the first reason that it fails. Those kept and those
+- A placement that's found is kept just when each hole to drill is inside the outline and outside
+  every area. It also has to leave the wall to the outline, each area and each of the plate's holes,
+  and touch none of them.
+- For a polygon, "inside" means that a ray from the hole's center crosses an odd number of sides.
+  That this is the inside that you'd see is only tested.
+- The placements that are kept stay in their order, and each is there once.
+- Each of the others is counted once, under the first reason that applies, so those kept and those
   counted add up to those found. With no shapes and no wall, all are kept.
-- The "Left out" line gives those three counts, and is empty just when they're all 0.
+- The "Left out" line gives the three counts, and is omitted just when they're all 0.
 
-**The words for a placement, and for each of its holes.**
+**What's printed.**
 
-- The side, the right angle or the cosine and sine, and the origin are exactly the placement's.
+- "Face up" or "flipped", the turn and the origin are exactly the placement's. For a turn that's
+  "about" so many degrees, this is true of its cosine and sine.
 - "Lines up with" names a plate hole that this hole matches.
-- "Drill" gives exactly where the hole lands, and there it's clear of the plate's holes. That's
-  true of the exact position. The decimals after "about" are each within half a thousandth of it.
+- "Drill" gives exactly where the hole lands.
+- Each coordinate after "about" is within half a thousandth of the exact one.
 
 ## What's checked on every run
 
@@ -148,8 +145,9 @@ The program would crash, and not print a wrong answer, if one of these failed:
 - That a comment or a shape is refused if another kind of line break could hide a hole in it.
 - That the search is given the bracket, the plate, the tolerance, the wall and the oversize that you
   named.
-- Putting the words above together into the list: that just the kept placements are printed, the
-  heading, `--top`, each entry's number and count, and that each hole of the bracket gets its line.
+- Putting the printed parts together into the list: that just the kept placements are printed, the
+  heading with the "Left out" line under it, `--top`, and each entry's number and count.
+- That each hole of the bracket gets its line, with the right position before the colon.
 - Writing each drill's size in digits, the degrees after "about", that fractions are in lowest
   terms, and that decimals are given just when a position isn't whole.
 - That the program finishes without a crash.
