@@ -39,3 +39,40 @@ README.md or NOTES.md allows each of the first three. A slash separates a file's
      after 100.
    - A bracket of 10,000 holes on a plate of 8 was stopped after 100 seconds. The other way round
      takes about 1, and README.md warns of this.
+
+## 2027-01-07, a second review, of commit bd3de9d
+
+No bug was found. This one looked where the review above didn't.
+
+### What was tried
+- 1,600 jobs that were built to have many ties, against a new model in exact fractions: rings of
+  whole-number points, grids, nearly equal turns, and centers near 2^32 and 2^58. They had brackets
+  of up to about 20 holes, and comb-shaped outlines and areas, with "inside" judged by winding and
+  not by a ray. All 76,287 listed placements and 56,645 left out agreed. Each list was the same on
+  one core with the plate's lines shuffled, and kept the order of the list with no limits (rule 8).
+- Text as other programs write it: decimal commas, thousands separators, units, exponents, Unicode
+  spaces and digits, UTF-16, Windows-1252, NUL padding and a wrapped polygon. Each was read rightly
+  or refused.
+- Named pipes, a socket, odd file names, and a plate that's replaced during a run. For the output: a
+  closed one, a slow reader on a non-blocking pipe, a file size limit, and signals. A list that was
+  cut short never came with exit code 0 or 1.
+- On 10,000 holes, each of these took under 4 seconds: a single column with a wall, a bracket nearly
+  as wide as the plate, one with a bore of 28 pitches, one with a far stray hole, a plate with 40
+  more sizes, 500 areas, and 40 holes cut from a scatter. An area around every hole took 23.
+
+### For the owner to decide
+The five points above still stand. These are new, and none breaks a stated rule.
+
+1. **Joining files can lose a hole, if the first has no final line break.** Join
+   `0 0 4 / 30 0 5 # last` and `10 21 6` with `cat`, and the third hole becomes part of the comment.
+   The bracket `0 0 4 / 30 0 5 / 10 20 6` is then told to "drill 6 at (10, 20)", into that hole. A
+   polygon can swallow a hole too: `nodrill polygon 100 0 100 50 200 50 200 -4` and `10 20 6` join
+   into a valid polygon of five corners. The joined file is valid, so the program can't tell. Saying
+   how many holes were read would show both this and a file that's lost its last holes.
+2. **An option that's given twice takes its last value, with no warning.** With that bracket and the
+   plate `0 0 4 / 30 0 5 / 10 27 6`, `--wall 3 --wall 0` lists a hole that leaves a wall of 1. Many
+   commands do this, but neither README.md nor `--help` says so.
+3. **A modest grid on a plate of 10,000 takes minutes, even with `--top 1`.** With both at a pitch
+   of 25 and all diameters 6, on a plate of 100 by 100, a bracket of 4 by 4 took 8 seconds and 5 by 5
+   took 26. One of 6 by 6 took 62 seconds and 1.9 GB, for 5 million placements, and 7 by 7 was
+   stopped after 100 seconds. README.md warns that grids on grids are slow.
