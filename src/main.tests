@@ -653,3 +653,106 @@ test "too large a sum is refused, even with no placement" with scenarios {
     refusal("--oversize: adding it to a hole of the bracket gives too large a diameter"),
   )
 }
+
+test "an oversize may not run two separate holes together" with scenarios {
+  bracket = "0 0 4\n30 0 5\n10 20 6\n17 20 6\n"
+  plate = "0 0 4\n30 0 5\n"
+  stdout = "No placements.\n"
+  expect_result(bracket, plate, "--oversize 1.5 --wall 3", CommandResult { exit_code: 1, stdout })
+}
+
+test "nor may it make them touch" with scenarios {
+  bracket = "0 0 4\n30 0 5\n10 20 6\n17 20 6\n"
+  plate = "0 0 4\n30 0 5\n"
+  stdout = "No placements.\n"
+  expect_result(bracket, plate, "--oversize 1", CommandResult { exit_code: 1, stdout })
+}
+
+test "but the thinnest metal between them is enough, whatever the wall" with scenarios {
+  bracket = "0 0 4\n30 0 5\n10 20 6\n17 20 6\n"
+  plate = "0 0 4\n30 0 5\n"
+  stdout = """
+    The best 1 of 2 placements.
+
+    1. 2 of 4 holes line up
+      face up, turned 0 degrees
+      origin at (0, 0)
+      (0, 0): lines up with (0, 0)
+      (30, 0): lines up with (30, 0)
+      (10, 20): drill 6.999999 at (10, 20)
+      (17, 20): drill 6.999999 at (17, 20)
+
+    """
+  expect_result(bracket, plate, "--oversize 0.999999 --wall 3 --top 1", CommandResult { stdout })
+}
+
+test "holes that touch in the bracket may both be drilled oversize" with scenarios {
+  bracket = "0 0 4\n30 0 5\n10 20 6\n16 20 6\n"
+  plate = "0 0 4\n30 0 5\n"
+  stdout = """
+    The best 1 of 2 placements.
+
+    1. 2 of 4 holes line up
+      face up, turned 0 degrees
+      origin at (0, 0)
+      (0, 0): lines up with (0, 0)
+      (30, 0): lines up with (30, 0)
+      (10, 20): drill 7.5 at (10, 20)
+      (16, 20): drill 7.5 at (16, 20)
+
+    """
+  expect_result(bracket, plate, "--oversize 1.5 --top 1", CommandResult { stdout })
+}
+
+test "a placement that runs holes together isn't counted under the outline" with scenarios {
+  bracket = "0 0 4\n30 0 5\n10 20 6\n17 20 6\n"
+  plate = "0 0 4\n30 0 5\n10 20 6\noutline polygon -10 -10 40 -10 40 30 -10 30\n"
+  stdout = """
+    1 placement.
+    Left out: 2 by the outline, 0 by no-drill areas, 0 by walls to holes.
+
+    1. 3 of 4 holes line up
+      face up, turned 0 degrees
+      origin at (0, 0)
+      (0, 0): lines up with (0, 0)
+      (30, 0): lines up with (30, 0)
+      (10, 20): lines up with (10, 20)
+      (17, 20): drill 7.5 at (17, 20)
+
+    """
+  expect_result(bracket, plate, "--oversize 1.5", CommandResult { stdout })
+}
+
+test "two close holes are no trouble if they line up" with scenarios {
+  bracket = "0 0 4\n30 0 5\n10 20 6\n17 20 6\n"
+  plate = "0 0 4\n30 0 5\n10 20 6\n17 20 6\n"
+  stdout = """
+    3 placements.
+
+    1. 4 of 4 holes line up
+      face up, turned 0 degrees
+      origin at (0, 0)
+      (0, 0): lines up with (0, 0)
+      (30, 0): lines up with (30, 0)
+      (10, 20): lines up with (10, 20)
+      (17, 20): lines up with (17, 20)
+
+    2. 2 of 4 holes line up
+      face up, turned 180 degrees
+      origin at (27, 40)
+      (0, 0): drill 7 at (27, 40)
+      (30, 0): drill 8 at (-3, 40)
+      (10, 20): lines up with (17, 20)
+      (17, 20): lines up with (10, 20)
+
+    3. 2 of 4 holes line up
+      flipped, turned 180 degrees
+      origin at (0, 40)
+      (0, 0): drill 7 at (0, 40)
+      (30, 0): drill 8 at (30, 40)
+      (10, 20): lines up with (10, 20)
+      (17, 20): lines up with (17, 20)
+
+    """
+  expect_result(bracket, plate, "--oversize 3", CommandResult { stdout })
+}
