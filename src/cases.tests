@@ -105,6 +105,33 @@ fn nudged(edit rng: random.Rng, center: Complex) -> Complex {
   if rng.chance(0.15) { center.plus(within(edit rng, 3)) } else { center }
 }
 
+// Two far holes line up, and the rest are in a huddle, where the plate has some of them. Gaps in
+// the huddle are often none, or just what the oversize takes away, give or take a millionth.
+pub fn draw_huddle(seed: u64) -> Case {
+  var rng = random.new(seed)
+  zoom = one_of(edit rng, [1, 1, 1000, 1 << 36])
+  (bracket_corner, plate_corner) = (corner(edit rng, :utmost), corner(edit rng, :utmost))
+  from = Complex { x: 3 * zoom, y: 4 * zoom }
+  onto = from.maybe_mirrored(edit rng)
+  unit = 2_500_000 * zoom
+
+  var cells: List<Complex> = [Complex { x: 40, y: 0 }, Complex { x: 50, y: 30 }]
+  for _ in 0..rng.between(2, 5) { cells.push(within(edit rng, 2)) }
+
+  var bracket = List<Circle>(), plate = List<Circle>()
+  for at, cell in cells {
+    millionths = rng.between(1, 4) * unit + one_of(edit rng, [0, 0, -1, 1])
+    add(edit bracket, cell.times(from).plus(bracket_corner), millionths)
+    if at < 2 or rng.chance(0.3) {
+      add(edit plate, cell.times(onto).plus(plate_corner), millionths)
+    }
+  }
+
+  rng.shuffle(edit bracket)
+  oversize = max(rng.between(0, 3) * unit + one_of(edit rng, [0, -1]), 1)
+  Case { bracket, plate, tolerance: 0, oversize }
+}
+
 // Every number is at an end of its range, or near zero, so that a sum or a difference may overflow.
 pub fn draw_extreme_case(seed: u64) -> Case {
   var rng = random.new(seed)

@@ -2,7 +2,7 @@
 import parallel
 import ./holes { Hole }
 import ./placement { Placement }
-import ./search { Fit, Job, times_listed }
+import ./search { Fit, Job, are_apart, times_listed }
 import ./shapes { Shape }
 import ./wall { Drilling, NewHole, excess }
 
@@ -138,6 +138,19 @@ pub fn listing(job: Job) -> Listing {
   claim every wanted: Placement {
     times_listed(result.fits, wanted)
       == if job.is_usable(wanted) and is_within_limits(job, wanted) { 1 } else { 0 }
+  }
+
+  // No drill breaks into another new hole, unless the bracket has no metal between the two either.
+  claim every fit in result.fits {
+    every a in job.bracket.holes {
+      every b in job.bracket.holes {
+        if are_apart(a.center, b.center, a.diameter.units + b.diameter.units) {
+          job.lines_up(fit.placement, a)
+            or job.lines_up(fit.placement, b)
+            or job.drills_apart(fit.placement, a, b)
+        }
+      }
+    }
   }
 
   claim if job.plate.outline is none and job.plate.no_drill.is_empty() and job.wall == 0 {

@@ -1,7 +1,7 @@
 // These tests run the real main on a simulated machine.
 import server/scenarios { CommandResult, run_command, start_command, write_file }
 import ./builder
-import ./cases { Case, Circle, Scale, draw_case, draw_extreme_case, file_text }
+import ./cases { Case, Circle, Scale, draw_case, draw_extreme_case, draw_huddle, file_text }
 import ./layouts { Layout, Zoom, draw_layout }
 import ./limits_model { Figure, Limits, Verdict, verdict }
 import ./pair_model
@@ -250,6 +250,27 @@ test "an oversize does remove some of the drawn placements" with scenarios {
     }
 
     expect removed > 0
+  })
+}
+
+test "close holes are drilled oversize just when the model allows it" (seed: u64) with scenarios {
+  case = draw_huddle(seed)
+  with_tool(() => {
+    _ = compare_with_oversize(Case { ..case, oversize: 0 }, case.oversize)
+  })
+}
+
+// With only the two far holes on the plate, a drill in the huddle has nothing else to break into.
+test "the drawn huddles are sometimes run together, and sometimes not" with scenarios {
+  with_tool(() => {
+    var removed = Set<Int>()
+    for seed in 0..40 {
+      case = draw_huddle(u64(seed))
+      bare = Case { ..case, plate: case.plate[..2], oversize: 0 }
+      removed.add(compare_with_oversize(bare, case.oversize))
+    }
+
+    expect removed.has(0) and removed.size > 1
   })
 }
 

@@ -22,19 +22,26 @@ fn joining(is_flipped: Bool, a: Circle, b: Circle, p: Circle, q: Circle) -> Layi
 fn step(from: Mark, to: Mark) -> Mark { Mark { x: to.x.minus(from.x), y: to.y.minus(from.y) } }
 
 fn is_listed(laying: Laying, case: Case) -> Bool {
-  var matches = 0
+  var drilled = List<Circle>()
   for hole in case.bracket {
     at = laying.lay(hole)
-    if case.plate.any(other => lines_up(at, hole.millionths, other, case.tolerance)) {
-      matches += 1
-    } else if not case.plate.all(
-      other => leaves_a_wall(at, hole.millionths + case.oversize, other)
-    ) {
+    if case.plate.any(other => lines_up(at, hole.millionths, other, case.tolerance)) { continue }
+    if not case.plate.all(other => leaves_a_wall(at, hole.millionths + case.oversize, other)) {
       return false
     }
+
+    if drilled.any(other => run_together(laying, hole, other, case.oversize)) { return false }
+    drilled.push(hole)
   }
 
-  matches >= 2
+  case.bracket.size - drilled.size >= 2
+}
+
+// The holes are apart in the bracket, but touch or overlap where they're drilled on the plate.
+fn run_together(laying: Laying, a: Circle, b: Circle, oversize: Int) -> Bool {
+  drilled_b = Circle { x: 0, y: 0, millionths: b.millionths + oversize }
+  leaves_a_wall(center(a), a.millionths, b)
+    and not leaves_a_wall(step(laying.lay(b), laying.lay(a)), a.millionths + oversize, drilled_b)
 }
 
 fn squared_length(a: Circle, b: Circle) -> Integer {

@@ -42,6 +42,20 @@ pub spec fn Job.is_clear(self, placement: Placement, hole: Hole) -> Bool {
   }
 }
 
+// Holes at these two centers of the bracket, with diameters that add up to this many millionths,
+// neither touch nor overlap.
+pub spec fn are_apart(a: Point, b: Point, diameters: Int) -> Bool {
+  opaque
+  4_000_000_000_000 * distance_squared(a, b) > square(diameters)
+}
+
+// There's metal on the plate between the holes that are drilled for a and for b.
+pub spec fn Job.drills_apart(self, placement: Placement, a: Hole, b: Hole) -> Bool {
+  (one, other) = (placement.image(a.center), placement.image(b.center))
+  4_000_000_000_000 * (square(one.x - other.x) + square(one.y - other.y))
+    > square(@drilled_units(a) + @drilled_units(b)) * square(one.over)
+}
+
 pub spec fn Job.match_count(self, placement: Placement) -> Int {
   @bracket.holes.count(hole => @lines_up(placement, hole))
 }
