@@ -1,10 +1,7 @@
 # Notes
 
 ## Open questions about the spec
-- Should `--oversize` remove a placement whose new hole only has room at the bracket's own size? Its
-  ticket speaks only of the "drill" lines, and says that the list gains no new lines. But rules 3
-  and 4 are about the hole that's drilled, so for now such a placement is removed. If that's by rule
-  4, rule 8 has it counted, which can bring a "Left out" line to a list that had none.
+None.
 
 ## Rules that must always hold
 1. A hole that's said to line up has exactly the center of a plate hole, and a compatible size.
@@ -12,25 +9,28 @@
 3. No hole that I'm told to drill breaks into one that's in the plate.
 4. No hole that I'm told to drill leaves the plate, touches a no-drill area, or leaves less than the
    wall to the outline, an area or one of the plate's holes.
-5. No placement with two or more matches is missed, on either side, unless it breaks rule 3 or 4.
+5. No placement with two or more matches is missed, on either side, unless it breaks rule 3, 4
+   or 13.
 6. No placement is listed twice.
 7. The placements with the most matches come first.
 8. Those listed and those counted as left out add up to the list with no shapes and no wall, and
    those listed keep that list's order and wording. Both lists are at the same oversize.
-9. With no shapes and no wall, nothing is left out but by rule 3, and there's no "Left out" line.
+9. With no shapes and no wall, nothing is left out but by rule 3 or 13, and there's no "Left out"
+   line.
 10. A "drill" line gives the very size to drill: exactly the bracket hole's diameter plus the
     oversize. Rules 3 and 4 hold of a hole of that size.
 11. Whether a hole lines up never depends on the oversize.
 12. An oversize of 0, which is the default, changes no list.
+13. Two holes that are apart in the bracket are never drilled so that they touch or overlap.
 
 ## Other rules that a user would notice
 - Two placements are distinct if the side, the turn or the shift differs. So a symmetric bracket is
   listed once for each way round: a square's four holes on the same square are listed eight times.
 - A bracket hole that's centered on a plate hole of an incompatible size would have to be drilled,
   so it breaks in, and the placement is rejected.
-- Two new holes may overlap each other, as a keyhole in the bracket needs them to. But if one end of
-  a keyhole lines up, the other would break into it, and that's rejected.
-- Two new holes may also overlap where it's only the oversize that makes them.
+- If one end of a keyhole lines up, the other would break into it, and that's rejected.
+- Rule 13 goes by pairs. In a chain of three overlapping holes, the ends are apart if they don't
+  touch each other, so an oversize that makes them touch rejects a placement that drills both.
 - Holes in one file may overlap, but two with the same center are refused. A plate hole can line up
   even if it's wholly inside a wider one.
 - The wall is also needed between a new hole and a plate hole that lines up in that placement.

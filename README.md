@@ -76,6 +76,11 @@ and leave the wall, so an oversize can shorten the list. As always, a placement 
 or touch one of the plate's holes is dropped without a count, and the others that go are counted on
 the "Left out" line.
 
+Two of the bracket's holes are apart if, at their own diameters, they neither touch nor overlap. If
+both are to be drilled, and would touch or overlap at the sizes that are drilled, the placement is
+dropped without a count, even if a shape or the wall would also have left it out. Holes that already
+touch or overlap in the bracket, as in a keyhole, may both be drilled at any oversize.
+
 A hole that lines up isn't opened up, and whether it does still goes by the two files' diameters and
 the tolerance. An oversize is refused if it's negative, or if adding it to any of the bracket's
 holes gives a diameter that's too large for a file.
@@ -93,8 +98,7 @@ across the whole plate cost the most: 2,000 of them take about 20 seconds.
 ## What's proved
 
 These hold for any files and options that are accepted. Throughout, a hole to drill is judged at its
-exact position, and not its "about" one, and at its diameter plus the oversize. Nothing keeps two
-new holes apart: they may overlap, even where it's only the oversize that makes them.
+exact position, and not its "about" one, and at its diameter plus the oversize.
 
 **Reading.** Each line that isn't blank or a comment gives a hole, the outline or an area with that
 line's numbers, and none is made up. A line here is one that ends with LF or CR LF.
@@ -105,7 +109,7 @@ line's numbers, and none is made up. A line here is one that ends with LF or CR 
   tolerance. The oversize plays no part in that.
 - A placement never stretches or skews the bracket, and each hole's position is worked out exactly.
 - In each placement found, two or more holes line up, and no hole to drill overlaps or touches one
-  of the plate's.
+  of the plate's. Nor do two holes to drill overlap or touch, if they're apart in the bracket.
 - Every such placement is found exactly once, face up or flipped. That's proved where the cosine,
   the sine and the origin are fractions. No other placement can line up two holes, but that's only
   partly proved: the rest is argued in the comments of src/proofs/any_angle.stet.

@@ -151,6 +151,8 @@ pub fn listing(job: Job) -> Listing {
         }
       }
     }
+  } by {
+    job.keeps_holes_apart(fit.placement, a, b)
   }
 
   claim if job.plate.outline is none and job.plate.no_drill.is_empty() and job.wall == 0 {

@@ -115,7 +115,18 @@ test "an oversize hole that breaks in is rejected, and isn't counted as left out
   expect tally(bracket, pair + "10 31 2", wall: each(0, 1), oversize: 14) == [1, 0, 0, 0]
 }
 
-test "holes that line up aren't opened up, and two oversize holes may overlap" {
+test "holes that line up aren't opened up" {
   expect tally(pair, pair + "3 0 1\noutline circle 15 0 30", wall: 1, oversize: 100) == [2, 0, 0, 0]
-  expect tally(bracket + "17 20 6", pair, oversize: 2) == [2, 0, 0, 0]
+}
+
+test "a placement that runs two holes together is rejected, and isn't counted as left out" {
+  expect tally(bracket + "17 20 6", pair, oversize: 2) == [0, 0, 0, 0]
+  expect tally(bracket + "17 20 6", pair, wall: 100, oversize: 2) == [0, 0, 0, 0]
+  expect tally(bracket + "17 20 6", pair + "nodrill circle 10 0 90", oversize: 2) == [0, 0, 0, 0]
+}
+
+test "a keyhole may be drilled at any oversize, but the ends of a chain are judged as a pair" {
+  expect tally(bracket + "16 20 6", pair, oversize: 30) == [2, 0, 0, 0]
+  expect tally(bracket + "14 20 6\n18 20 6", pair, oversize: 1.999999) == [2, 0, 0, 0]
+  expect tally(bracket + "14 20 6\n18 20 6", pair, oversize: 2) == [0, 0, 0, 0]
 }

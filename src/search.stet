@@ -3,7 +3,7 @@
 import big { Integer }
 import parallel
 import ./exact { distance_squared, square, squared_distance }
-import ./holes { Diameter, Hole, Length, Pattern, Point, has_distinct_centers }
+import ./holes { Diameter, Hole, Length, Pattern, Point, has_distinct_centers, units_per_radius }
 import ./placement { Placement, Side }
 import ./plate { Landing, Plate, Tolerance, are_compatible, is_match, judged_alike, meets, strip }
 import ./wall { Wall }
@@ -49,6 +49,22 @@ pub spec fn are_apart(a: Point, b: Point, diameters: Int) -> Bool {
   4_000_000_000_000 * distance_squared(a, b) > square(diameters)
 }
 
+// The holes are apart in the bracket, but wouldn't be if both were drilled.
+pub spec fn Job.would_merge(self, a: Hole, b: Hole) -> Bool {
+  opaque
+  are_apart(a.center, b.center, a.diameter.units + b.diameter.units)
+    and not are_apart(a.center, b.center, @drilled_units(a) + @drilled_units(b))
+}
+
+pub spec fn Job.merges_holes(self, placement: Placement) -> Bool {
+  opaque
+  any a in @bracket.holes {
+    any b in @bracket.holes {
+      @would_merge(a, b) and not @lines_up(placement, a) and not @lines_up(placement, b)
+    }
+  }
+}
+
 // There's metal on the plate between the holes that are drilled for a and for b.
 pub spec fn Job.drills_apart(self, placement: Placement, a: Hole, b: Hole) -> Bool {
   (one, other) = (placement.image(a.center), placement.image(b.center))
@@ -64,6 +80,7 @@ pub spec fn Job.match_count(self, placement: Placement) -> Int {
 pub spec fn Job.is_usable(self, placement: Placement) -> Bool {
   opaque
   @match_count(placement) >= 2
+    and not @merges_holes(placement)
     and every hole in @bracket.holes { @lines_up(placement, hole) or @is_clear(placement, hole) }
 }
 
@@ -132,14 +149,51 @@ fn Index.new(holes: [Hole]) -> Index {
   Index { pairs, span }
 }
 
+fn has_metal_between(a: Point, b: Point, diameters: i128) -> Bool {
+  require diameters >= 0
+  claim result == are_apart(a, b, diameters)
+
+  // The straight distance is at least half of this one, which needs no big integers.
+  proof far_holes_are_apart(a, b, diameters)
+  if grid_distance(a, b) * units_per_radius > 2 * diameters { return true }
+
+  width = Integer.from_i128(diameters)
+  squared_distance(a, b).mul_int(units_per_radius * units_per_radius).compare(width.mul(width)) > 0
+}
+
+// A placement keeps distances, so this is the same wherever the bracket is laid.
+fn Job.is_too_close(self, a: Hole, b: Hole) -> Bool {
+  claim result == @would_merge(a, b)
+
+  own = i128(a.diameter.units) + b.diameter.units
+  drilled = own + 2 * i128(@oversize.units)
+  not has_metal_between(a.center, b.center, drilled) and has_metal_between(a.center, b.center, own)
+}
+
+// Returns the pairs of the bracket's holes that can't both be drilled.
+fn Job.close_pairs(self) -> List<Pair> {
+  claim @are_close_pairs(result)
+
+  holes = @bracket.holes
+  var close = List<Pair>()
+  for second in 0..holes.size {
+    for first in 0..second {
+      if @is_too_close(holes[first], holes[second]) { close.push(Pair { first, second }) }
+    }
+  }
+
+  close
+}
+
 // Checks the placement against each of the bracket's holes. Every pair of a placement's matches
 // suggests it, so to list it once, this only accepts it from its first two.
-fn Job.check(self, take placement: Placement, pair: Pair) -> Fit? {
+fn Job.check(self, close: [Pair], take placement: Placement, pair: Pair) -> Fit? {
   require pair.second < @bracket.holes.size
+  proved require @are_close_pairs(close)
   claim (result is not none) == (@is_usable(old placement) and @leads(old placement, pair))
   claim if result is some(fit) { fit.placement == old placement and @is_right(fit) }
 
-  var matches = 0
+  var matches = 0, is_drilled = List<Bool>()
   for at, hole in @bracket.holes {
     invariant every seen in @bracket.holes[..at] {
       @lines_up(placement, seen) or @is_clear(placement, seen)
@@ -149,6 +203,9 @@ fn Job.check(self, take placement: Placement, pair: Pair) -> Fit? {
       @lines_up(placement, @bracket.holes[i]) == (i == pair.first or i == pair.second)
     }
 
+    invariant is_drilled.size == at
+    invariant every i in 0..at { is_drilled[i] == not @lines_up(placement, @bracket.holes[i]) }
+
     landing = @landing(placement, hole)
     if landing is :breaks_in { return none }
 
@@ -156,14 +213,19 @@ fn Job.check(self, take placement: Placement, pair: Pair) -> Fit? {
     is_in_pair = at == pair.first or at == pair.second
     if at <= pair.second and lines_up != is_in_pair { return none }
     if lines_up { matches += 1 }
+    is_drilled.push(not lines_up)
   }
+
+  proof @close_pairs_decide(close, placement, is_drilled)
+  if close.any(both => is_drilled[both.first] and is_drilled[both.second]) { return none }
 
   proof @a_leading_pair_is_two_matches(placement, pair)
   Fit { placement, matches }
 }
 
 // Tries the pair's first hole on p and its second on q, which are the same distance apart.
-fn Job.try_pair(self, side: Side, pair: Pair, p: Hole, q: Hole) -> Fit? {
+fn Job.try_pair(self, close: [Pair], side: Side, pair: Pair, p: Hole, q: Hole) -> Fit? {
+  proved require @are_close_pairs(close)
   claim if result is some(fit) { @is_right(fit) }
   claim every wanted: Placement {
     (result is some(fit) and fit.placement.is_same_as(wanted))
@@ -181,12 +243,12 @@ fn Job.try_pair(self, side: Side, pair: Pair, p: Hole, q: Hole) -> Fit? {
     @suggestion_stands_for(suggested, wanted, pair, p, q)
   }
 
-  @check(suggested, pair)
+  @check(close, suggested, pair)
 }
 
 // Returns the fits whose first two matches are on p and q.
-fn Job.fits_on(self, index: Index, p: Hole, q: Hole) -> List<Fit> {
-  proved require index.covers(@bracket.holes)
+fn Job.fits_on(self, index: Index, close: [Pair], p: Hole, q: Hole) -> List<Fit> {
+  proved require index.covers(@bracket.holes) and @are_close_pairs(close)
   claim every fit in result { @is_right(fit) }
   claim every wanted: Placement {
     times_listed(result, wanted)
@@ -214,16 +276,16 @@ fn Job.fits_on(self, index: Index, p: Hole, q: Hole) -> List<Fit> {
         }
     }
 
-    if @try_pair(:face_up, pair, p, q) is some(fit) { fits.push(fit) }
-    if @try_pair(:flipped, pair, p, q) is some(fit) { fits.push(fit) }
+    if @try_pair(close, :face_up, pair, p, q) is some(fit) { fits.push(fit) }
+    if @try_pair(close, :flipped, pair, p, q) is some(fit) { fits.push(fit) }
   }
 
   fits
 }
 
 // Returns the fits whose first match is on p.
-fn Job.fits_from(self, index: Index, p: Hole) -> List<Fit> {
-  proved require index.covers(@bracket.holes)
+fn Job.fits_from(self, index: Index, close: [Pair], p: Hole) -> List<Fit> {
+  proved require index.covers(@bracket.holes) and @are_close_pairs(close)
   claim every fit in result { @is_right(fit) }
   claim every wanted: Placement {
     times_listed(result, wanted) == if @starts_on(wanted, p) { 1 } else { 0 }
@@ -255,7 +317,9 @@ fn Job.fits_from(self, index: Index, p: Hole) -> List<Fit> {
       @is_offered(index, wanted, p, q)
     }
 
-    if (i128(q.center.y) - p.center.y).abs() <= index.span { fits.append(@fits_on(index, p, q)) }
+    if (i128(q.center.y) - p.center.y).abs() <= index.span {
+      fits.append(@fits_on(index, close, p, q))
+    }
   }
 
   fits
@@ -301,8 +365,9 @@ pub fn Job.fits(self) -> List<Fit> {
   claim has_ties_in_order(result)
 
   index = Index.new(@bracket.holes)
+  close = @close_pairs()
   var fits = List<Fit>()
-  for at, found in take parallel.map(@plate.holes, p => @fits_from(index, p)) {
+  for at, found in take parallel.map(@plate.holes, p => @fits_from(index, close, p)) {
     invariant every wanted: Placement {
       times_listed(fits, wanted) == @plate.holes[..at].count(p => @starts_on(wanted, p))
     }
