@@ -106,7 +106,8 @@ fn follow_line(line: Str, hole: Circle, laying: Laying, case: Case) -> Bool {
   false
 }
 
-pub data Entry { laying: Laying, matches: Int }
+// The partners are the centers on the plate that the bracket's holes line up with, in its order.
+pub data Entry { laying: Laying, partners: List<Mark> }
 
 fn follow_entry(number: Int, text: Str, case: Case) -> Entry {
   lines = text.lines()
@@ -117,14 +118,14 @@ fn follow_entry(number: Int, text: Str, case: Case) -> Entry {
   origin = read_mark(after(lines[2], "  origin at "))
   laying = Laying { is_flipped: side == "flipped", cos, sin, origin }
 
-  var matches = 0
+  var partners = List<Mark>()
   for at, hole in case.bracket {
-    if follow_line(lines[3 + at], hole, laying, case) { matches += 1 }
+    if follow_line(lines[3 + at], hole, laying, case) { partners.push(laying.lay(hole)) }
   }
 
-  expect matches >= 2
-  expect lines[0] == "{number}. {matches} of {case.bracket.size} holes line up"
-  Entry { laying, matches }
+  expect partners.size >= 2
+  expect lines[0] == "{number}. {partners.size} of {case.bracket.size} holes line up"
+  Entry { laying, partners }
 }
 
 // Returns 0 for an angle from 0 up to 90 degrees, 1 for the next 90, and so on.
@@ -137,11 +138,21 @@ fn quadrant(laying: Laying) -> Int {
   }
 }
 
+fn coordinate(value: Fraction) -> Int { value.top.to_int() else panic("a center fits in 64 bits") }
+
+fn first_two_partners(entry: Entry) -> List<(Int, Int)> {
+  entry.partners[..2].map(mark => (coordinate(mark.x), coordinate(mark.y)))
+}
+
 fn may_follow(entry: Entry, previous: Entry) -> Bool {
   (now, before) = (entry.laying, previous.laying)
-  group = (-entry.matches, now.is_flipped, quadrant(now))
-  previous_group = (-previous.matches, before.is_flipped, quadrant(before))
+  group = (-entry.partners.size, now.is_flipped, quadrant(now))
+  previous_group = (-previous.partners.size, before.is_flipped, quadrant(before))
   if group != previous_group { return previous_group < group }
+
+  if now.cos == before.cos and now.sin == before.sin {
+    return first_two_partners(previous) <= first_two_partners(entry)
+  }
 
   // The sine of the difference between the angles mustn't be negative.
   not now.cos.times(before.sin).is_above(now.sin.times(before.cos))

@@ -219,6 +219,30 @@ test "the largest and smallest numbers give the model's placements too" (seed: u
   })
 }
 
+// A grid has many placements with one turn, and the builder checks their order.
+test "a strip gives the model's placements in order, whichever way it's drawn" with scenarios {
+  with_tool(() => {
+    (wide, long) = each((3, 24), (24, 3))
+    case = Case {
+      bracket: [(0, 0), (3, 3), (6, 0), (1, 1), (-3, 6)].map(((x, y)) => Circle {
+        x,
+        y,
+        millionths: 1_000_000,
+      }),
+      plate: List.filled_by(wide * long, at => Circle {
+        x: at % wide * 3,
+        y: at / wide * 3,
+        millionths: 1_000_000,
+      }),
+      tolerance: 0,
+    }
+
+    entries = builder.follow_all(run_case(case).stdout, case)
+    expect entries.size > 1000
+    expect Set.of(entries.map(entry => entry.laying)) == pair_model.layings(case)
+  })
+}
+
 // Expects the model's placements. Each has to be in the list with no oversize too, with the same
 // matches and in the same order. Returns how many of that list are gone.
 fn compare_with_oversize(case: Case, oversize: Int) -> Int {
