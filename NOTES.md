@@ -45,6 +45,8 @@ None.
   hole that's outside the outline.
 - Placements with as many matches are listed face up first, and then by exact angle from 0 up to
   360. An angle just under 360 comes last, and is printed as "about 360.000".
+- Those with the same side and angle too go by the plate hole that their first match is on, from
+  left to right and then from bottom to top, and then by their second match in the same way.
 - Lines end with LF or CR LF. A comment or a shape that goes on after any other line break (CR
   alone, a form feed, a vertical tab, U+0085, U+2028 or U+2029) is refused, as it may hide a hole.
 - A pipe that's named as both files is read once, and its pattern is laid over itself.

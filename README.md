@@ -92,6 +92,9 @@ placements. Grids on grids are slow: 100 holes on 900 take about a minute. `--to
 printing. Name the part with fewer holes first, since every pair of the bracket's holes is kept in
 memory: a bracket of 10,000 holes can take minutes, or 7 GB.
 
+A long plate takes about as long whichever way it's drawn: 5 holes on a strip of 100,000 take 2 to 3
+seconds.
+
 An outline of 100 corners and 20 areas add about a second to a plate of 10,000 holes. Sides that run
 across the whole plate cost the most: 2,000 of them take about 20 seconds.
 
@@ -154,6 +157,7 @@ The program would crash, and not print a wrong answer, if one of these failed:
 - That each hole of the bracket gets its line, with the right position before the colon.
 - Writing each drill's size in digits, the degrees after "about", that fractions are in lowest
   terms, and that decimals are given just when a position isn't whole.
+- The order of placements that have the same count, side and angle.
 - That the program finishes without a crash.
 
 The tests run the command on drawn patterns of up to 12 and 36 holes, out to the ends of 64 bits.
@@ -162,4 +166,5 @@ their own (src/builder.tests). The placements are compared with a model that tri
 holes, and for centers from -10 to 10, with one that tries every turn. Lists with shapes and a wall
 are compared with a model that measures every gap (src/limits_model.tests). That model and the one
 of pairs are tried with an oversize too. The built program is also run on a plate of 10,000 holes,
-and timed with wide holes among them, and with 100 corners and 20 areas.
+and timed with wide holes among them, and with 100 corners and 20 areas. Long plates of 100,000 holes
+are timed upright, and in other shapes, against the same holes along x.

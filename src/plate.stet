@@ -1,6 +1,7 @@
 // What one of the bracket's holes finds when it lands on the plate.
 import big { Integer }
 import ./exact { Position, Spot, Vector, floor, is_floor, square }
+import ./hole_map { HoleMap }
 import ./holes { Diameter, Hole, Length, Pattern, has_distinct_centers, units_per_radius }
 import ./shapes { Shape }
 import ./wall { NewHole }
@@ -26,79 +27,69 @@ pub spec fn meets(at: Position, diameter: Int, other: Hole) -> Bool {
     <= square((diameter + other.diameter.units) * at.over)
 }
 
-pub spec fn is_left_to_right(holes: [Hole]) -> Bool {
-  every j in 0..holes.size {
-    every i in 0..j { holes[i].center.x <= holes[j].center.x }
-  }
-}
-
-// Holes are kept from left to right, so that a spot's neighbors can be found by bisection.
 pub type Plate {
-  pub readonly holes: List<Hole>,
+  pub readonly map: HoleMap,
   pub readonly outline: Shape?,
   pub readonly no_drill: List<Shape>,
   groups: List<Group>,
 }
-  claim is_left_to_right(@holes)
-  claim has_distinct_centers(@holes)
-  claim every hole in @holes {
-    any group in @groups { group.holes.has(hole) }
+  claim has_distinct_centers(@map.holes)
+  claim every hole in @map.holes {
+    any group in @groups { group.map.holes.has(hole) }
   }
   claim every group in @groups {
-    every hole in group.holes { @holes.has(hole) }
+    every hole in group.map.holes { @map.holes.has(hole) }
   }
 
 // The plate's holes of about one size. A landing has to look as far as the widest hole could reach,
 // so with a single list, one wide hole would have it look at all the narrow ones.
-type Group { holes: List<Hole>, widest: Length }
-  claim is_left_to_right(@holes)
-  claim every hole in @holes { hole.diameter <= @widest }
+type Group { map: HoleMap, widest: Length }
+  claim every hole in @map.holes { hole.diameter <= @widest }
 
 // This goes up by one each time that the radius doubles.
 fn size_class(hole: Hole) -> Int { (hole.diameter.units / units_per_radius).bit_width() }
 
-fn left_to_right(holes: [Hole]) -> List<Hole> {
-  claim is_permutation(result, holes) and is_left_to_right(result)
-
-  holes.sorted_by(hole => (hole.center.x, hole.center.y))
-}
-
 fn Group.new(holes: [Hole]) -> Group {
-  claim is_permutation(result.holes, holes)
+  claim is_permutation(result.map.holes, holes)
 
   var widest: Length = 0
   for hole in holes { widest = max(widest, hole.diameter) }
-  Group { holes: left_to_right(holes), widest }
+  Group { map: HoleMap(holes), widest }
+}
+
+fn group_by_size(holes: [Hole]) -> List<Group> {
+  claim every hole in holes {
+    any group in result { group.map.holes.has(hole) }
+  }
+
+  claim every group in result {
+    every hole in group.map.holes { holes.has(hole) }
+  }
+
+  classes = holes.group_by(size_class).values()
+  groups = classes.map(class => Group.new(class))
+  prove every hole in holes {
+    any class in classes { class.has(hole) }
+  }
+
+  prove every class in classes {
+    every hole in class { holes.has(hole) }
+  }
+
+  prove every at in 0..classes.size { is_permutation(groups[at].map.holes, classes[at]) }
+  groups
 }
 
 pub fn Plate.new(pattern: Pattern) -> Plate {
-  claim is_permutation(result.holes, pattern.holes)
+  claim is_permutation(result.map.holes, pattern.holes)
   claim result.outline == pattern.outline and result.no_drill == pattern.no_drill
 
-  groups = pattern.holes.group_by(size_class).values().map(holes => Group.new(holes))
   Plate {
-    holes: left_to_right(pattern.holes),
+    map: HoleMap(pattern.holes),
     outline: pattern.outline,
     no_drill: pattern.no_drill,
-    groups,
+    groups: group_by_size(pattern.holes),
   }
-}
-
-// Returns the holes whose centers are within this distance of the vertical line at x.
-pub fn strip(holes: [Hole], x: i128, distance: i128) -> [Hole] {
-  require distance >= 0
-  proved require is_left_to_right(holes)
-  claim every hole in holes {
-    if x - distance <= hole.center.x <= x + distance { result.has(hole) }
-  }
-
-  claim every hole in result { holes.has(hole) }
-  claim if has_distinct_centers(holes) { has_distinct_centers(result) }
-
-  start = holes.partition_point(hole => hole.center.x + distance < x)
-  end = holes.partition_point(hole => hole.center.x - distance <= x)
-  prove every i in end..holes.size { holes[i].center.x - distance > x }
-  holes[start..end]
 }
 
 pub fn are_compatible(a: Diameter, b: Diameter, tolerance: Tolerance) -> Bool {
@@ -132,17 +123,18 @@ fn Group.landing(
 ) -> Landing {
   spec at = spot.position()
   proved require is_floor(x, at.x, at.over) and is_floor(y, at.y, at.over)
-  claim (result is :lines_up(_)) == any hole in @holes { is_match(at, diameter, tolerance, hole) }
+  claim (result is :lines_up(_))
+    == any hole in @map.holes { is_match(at, diameter, tolerance, hole) }
   claim if result is :lines_up(hole) {
-    @holes.has(hole) and is_match(at, diameter, tolerance, hole)
+    @map.holes.has(hole) and is_match(at, diameter, tolerance, hole)
   }
 
-  claim (result is :needs_drilling) == every hole in @holes { not meets(at, drill.units, hole) }
+  claim (result is :needs_drilling) == every hole in @map.holes { not meets(at, drill.units, hole) }
 
   longest_reach = reach(drill, @widest)
   var meets_a_hole = false
-  nearby = strip(@holes, x, longest_reach)
-  prove every hole in @holes {
+  nearby = @map.near(x, y, longest_reach)
+  prove every hole in @map.holes {
     if meets(at, drill.units, hole) {
       nearby.has(hole) and y - longest_reach <= hole.center.y <= y + longest_reach
     }
@@ -150,7 +142,7 @@ fn Group.landing(
     far_holes_are_clear(at, x, y, drill, hole, longest_reach)
   }
 
-  prove every hole in @holes {
+  prove every hole in @map.holes {
     if at.is_on(hole.center) {
       hole.center.x == x and hole.center.y == y and meets(at, drill.units, hole)
     }
@@ -185,12 +177,13 @@ pub fn Plate.landing(
   drill: Diameter,
 ) -> Landing {
   spec at = spot.position()
-  claim (result is :lines_up(_)) == any hole in @holes { is_match(at, diameter, tolerance, hole) }
+  claim (result is :lines_up(_))
+    == any hole in @map.holes { is_match(at, diameter, tolerance, hole) }
   claim if result is :lines_up(hole) {
-    @holes.has(hole) and is_match(at, diameter, tolerance, hole)
+    @map.holes.has(hole) and is_match(at, diameter, tolerance, hole)
   }
 
-  claim (result is :needs_drilling) == every hole in @holes { not meets(at, drill.units, hole) }
+  claim (result is :needs_drilling) == every hole in @map.holes { not meets(at, drill.units, hole) }
 
   x = floor(spot.numerator.x, spot.denominator)
   y = floor(spot.numerator.y, spot.denominator)
@@ -207,11 +200,11 @@ pub fn Plate.landing(
 }
 
 fn Group.has_walls_for(self, new_hole: NewHole) -> Bool {
-  claim result == every hole in @holes { new_hole.drilling().is_outside(hole) }
+  claim result == every hole in @map.holes { new_hole.drilling().is_outside(hole) }
 
   longest_reach = new_hole.reach(@widest)
-  nearby = strip(@holes, new_hole.x, longest_reach)
-  prove every hole in @holes { nearby.has(hole) or new_hole.drilling().is_outside(hole) } by {
+  nearby = @map.near(new_hole.x, new_hole.y, longest_reach)
+  prove every hole in @map.holes { nearby.has(hole) or new_hole.drilling().is_outside(hole) } by {
     new_hole.far_circles_are_clear(hole, longest_reach)
   }
 
@@ -220,7 +213,7 @@ fn Group.has_walls_for(self, new_hole: NewHole) -> Bool {
 
 // Returns true if the new hole leaves its wall to each of the plate's holes.
 pub fn Plate.has_walls_for(self, new_hole: NewHole) -> Bool {
-  claim result == every hole in @holes { new_hole.drilling().is_outside(hole) }
+  claim result == every hole in @map.holes { new_hole.drilling().is_outside(hole) }
 
   @groups.all(group => group.has_walls_for(new_hole))
 }

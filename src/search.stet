@@ -3,9 +3,10 @@
 import big { Integer }
 import parallel
 import ./exact { distance_squared, square, squared_distance }
+import ./hole_map { is_within, left_to_right }
 import ./holes { Diameter, Hole, Length, Pattern, Point, has_distinct_centers, units_per_radius }
 import ./placement { Placement, Side }
-import ./plate { Landing, Plate, Tolerance, are_compatible, is_match, judged_alike, meets, strip }
+import ./plate { Landing, Plate, Tolerance, are_compatible, is_match, judged_alike, meets }
 import ./wall { Wall }
 
 part proofs/search
@@ -27,7 +28,7 @@ pub data Fit { placement: Placement, matches: Size }
 
 pub spec fn Job.lines_up(self, placement: Placement, hole: Hole) -> Bool {
   opaque
-  any other in @plate.holes {
+  any other in @plate.map.holes {
     is_match(placement.image(hole.center), hole.diameter, @tolerance, other)
   }
 }
@@ -37,7 +38,7 @@ pub spec fn Job.drilled_units(self, hole: Hole) -> Int { hole.diameter.units + @
 
 pub spec fn Job.is_clear(self, placement: Placement, hole: Hole) -> Bool {
   opaque
-  every other in @plate.holes {
+  every other in @plate.map.holes {
     not meets(placement.image(hole.center), @drilled_units(hole), other)
   }
 }
@@ -111,7 +112,7 @@ pub fn Job.landing(self, placement: Placement, hole: Hole) -> Landing {
   claim (result is :lines_up(_)) == @lines_up(placement, hole)
   claim (result is :needs_drilling) == @is_clear(placement, hole)
   claim if result is :lines_up(other) {
-    @plate.holes.has(other)
+    @plate.map.holes.has(other)
       and is_match(placement.image(hole.center), hole.diameter, @tolerance, other)
   }
 
@@ -283,6 +284,50 @@ fn Job.fits_on(self, index: Index, close: [Pair], p: Hole, q: Hole) -> List<Fit>
   fits
 }
 
+// Returns true if some pair of the bracket's holes is as far apart as p and q.
+fn Index.has_distance(self, p: Point, q: Point) -> Bool {
+  (i128(q.x) - p.x).abs() <= @span
+    and (i128(q.y) - p.y).abs() <= @span
+    and @pairs.has(squared_distance(p, q))
+}
+
+// Returns the holes that a second match could be on, if the first is on p. Placements that tie are
+// listed in this order.
+fn Job.partners(self, index: Index, p: Hole) -> List<Hole> {
+  proved require index.covers(@bracket.holes)
+  claim every wanted: Placement {
+    if @starts_on(wanted, p) { result.count(q => @goes_on_to(wanted, q)) == 1 }
+  }
+
+  nearby = @plate.map.near(p.center.x, p.center.y, index.span)
+  prove every wanted: Placement {
+    if @starts_on(wanted, p) { nearby.count(q => @goes_on_to(wanted, q)) == 1 }
+  } by {
+    @goes_on_to_one_hole(index, wanted, p, nearby)
+  }
+
+  var partners = List<Hole>()
+  for at, q in nearby {
+    invariant every wanted: Placement {
+      if @starts_on(wanted, p) {
+        partners.count(seen => @goes_on_to(wanted, seen))
+          == nearby[..at].count(seen => @goes_on_to(wanted, seen))
+      }
+    }
+
+    is_partner = index.has_distance(p.center, q.center)
+    prove every wanted: Placement {
+      if @starts_on(wanted, p) and @goes_on_to(wanted, q) { is_partner }
+    } by {
+      @is_offered(index, wanted, p, q)
+    }
+
+    if is_partner { partners.push(q) }
+  }
+
+  left_to_right(partners)
+}
+
 // Returns the fits whose first match is on p.
 fn Job.fits_from(self, index: Index, close: [Pair], p: Hole) -> List<Fit> {
   proved require index.covers(@bracket.holes) and @are_close_pairs(close)
@@ -292,34 +337,18 @@ fn Job.fits_from(self, index: Index, close: [Pair], p: Hole) -> List<Fit> {
   }
 
   var fits = List<Fit>()
-  nearby = strip(@plate.holes, p.center.x, index.span)
-  prove every wanted: Placement {
-    if @starts_on(wanted, p) { nearby.count(q => @goes_on_to(wanted, q)) == 1 }
-  } by {
-    @goes_on_to_one_hole(index, wanted, p, nearby)
-  }
-
-  for at, q in nearby {
+  partners = @partners(index, p)
+  for at, q in partners {
     invariant every wanted: Placement {
       times_listed(fits, wanted)
         == if @starts_on(wanted, p) {
-          nearby[..at].count(seen => @goes_on_to(wanted, seen))
+          partners[..at].count(seen => @goes_on_to(wanted, seen))
         } else {
           0
         }
     }
 
-    prove every wanted: Placement {
-      if @starts_on(wanted, p) and @goes_on_to(wanted, q) {
-        -index.span <= p.center.y - q.center.y <= index.span
-      }
-    } by {
-      @is_offered(index, wanted, p, q)
-    }
-
-    if (i128(q.center.y) - p.center.y).abs() <= index.span {
-      fits.append(@fits_on(index, close, p, q))
-    }
+    fits.append(@fits_on(index, close, p, q))
   }
 
   fits
@@ -367,9 +396,9 @@ pub fn Job.fits(self) -> List<Fit> {
   index = Index.new(@bracket.holes)
   close = @close_pairs()
   var fits = List<Fit>()
-  for at, found in take parallel.map(@plate.holes, p => @fits_from(index, close, p)) {
+  for at, found in take parallel.map(@plate.map.holes, p => @fits_from(index, close, p)) {
     invariant every wanted: Placement {
-      times_listed(fits, wanted) == @plate.holes[..at].count(p => @starts_on(wanted, p))
+      times_listed(fits, wanted) == @plate.map.holes[..at].count(p => @starts_on(wanted, p))
     }
 
     fits.append(found)
