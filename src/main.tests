@@ -801,3 +801,12 @@ test "two close holes are no trouble if they line up" with scenarios {
     """
   expect_result(bracket, plate, "--oversize 3", CommandResult { stdout })
 }
+
+test "a length that's too large is refused with the largest that's allowed" with scenarios {
+  with_tool(() => {
+    option = each("--oversize", "--wall", "--tolerance")
+    result = run_command("bracket plate {option} 9223372036855")
+    expect result.exit_code == 2 and result.stdout == ""
+    expect result.stderr.contains(option) and result.stderr.contains("9223372036854.775807")
+  })
+}
