@@ -135,6 +135,35 @@ test "an option's value is checked" with scenarios {
   })
 }
 
+// Lengths are drawn around 0, around the largest and beyond it, and with up to 8 places.
+test "a length is refused just when it breaks a rule that the message gives" (
+  step: i8,
+  is_negative: Bool,
+) with scenarios {
+  option = each("--oversize", "--wall", "--tolerance")
+  largest = i128(Int.max_value()) * 100
+  hundred_millionths = (each(0, largest, 1000 * largest) + i128(step) * each(1, 100)).abs()
+  (units, places) = (hundred_millionths / 100_000_000, Int(hundred_millionths % 100_000_000))
+  text = "{if is_negative { "-" } else { "" }}{units}.{places.zero_pad(8)}"
+
+  // These are the words for each rule that the text breaks.
+  var reasons = List<Text>()
+  if is_negative and hundred_millionths > 0 { reasons.extend(["can't be negative", "from 0"]) }
+  if hundred_millionths > largest { reasons.push("9223372036854.775807") }
+  if places % 100 != 0 { reasons.push("at most 6 decimal places") }
+
+  with_tool(() => {
+    write_file("empty", "")
+    result = run_command("empty plate {option}={text}")
+    if reasons.is_empty() {
+      expect result == CommandResult { exit_code: 1, stdout: "No placements.\n" }
+    } else {
+      expect result.exit_code == 2 and result.stdout == "" and result.stderr.contains(option)
+      expect reasons.any(reason => result.stderr.contains(reason))
+    }
+  })
+}
+
 fn refusal(message: Str) -> CommandResult {
   CommandResult { exit_code: 2, stderr: "holematch: {message}\n" }
 }
