@@ -37,6 +37,8 @@ them, so for a center at 12.5 mm, write everything in tenths.
 | `--oversize LENGTH` | How much larger in diameter you drill a new hole than the bracket's. It's 0 without it. |
 | `--top N` | Prints only the best N placements. |
 
+A LENGTH is from 0 to 9223372036854.775807, with at most six decimal places.
+
 It exits with 0 if there's a placement, 1 if there's none, 2 for a bad file or option, and 3 if the
 output couldn't be written. If its reader goes away, as with `| head`, it exits with 141.
 

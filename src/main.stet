@@ -4,24 +4,41 @@
 import cli
 import io
 import system
-import ./holes { InvalidLine, Pattern }
+import ./holes { InvalidLine, Length, Pattern }
 import ./limits { Listing, listing }
-import ./plate { Plate, Tolerance }
+import ./plate { Plate }
 import ./report
 import ./search { Job, Oversize }
-import ./wall { Wall }
 
 // Lists every way to lay a bracket on a plate so that two or more holes line up.
 // Each file has a line "X Y DIAMETER" for each hole. It may also have one "outline SHAPE"
 // and any number of "nodrill SHAPE", where SHAPE is "circle X Y DIAMETER" or "polygon X Y X Y ...".
 data Options {
-  bracket: cli.File,         // the holes of the part that's moved
-  plate: cli.File,           // the holes of the part that stays still, and may be drilled
-  tolerance: Tolerance = 0,  // how much the diameters of matching holes may differ
-  wall: Wall = 0,            // the least metal to leave around a new hole
-  oversize: Oversize = 0,    // how much larger in diameter to drill a new hole than the bracket's
-  top: Count?,               // print only the best N placements
+  bracket: cli.File,              // the holes of the part that's moved
+  plate: cli.File,                // the holes of the part that stays still, and may be drilled
+  tolerance: Amount = no_amount,  // how much the diameters of matching holes may differ
+  wall: Amount = no_amount,       // the least metal to leave around a new hole
+  // how much larger in diameter to drill a new hole than the bracket's
+  oversize: Amount = no_amount,
+  top: Count?,  // print only the best N placements
 }
+
+// A plain Length would be refused for its decimal places, even when it's only too large.
+data WrittenLength { length: Length }
+
+WrittenLength is Shown {
+  fn text(self) -> Text { @length.text() }
+}
+
+WrittenLength is FromText {
+  misfit = "has to be a number from 0 to 9223372036854.775807, with at most 6 decimal places"
+
+  fn read(text: Str) -> WrittenLength? { WrittenLength { length: try Length.read(text) } }
+}
+
+type Amount = WrittenLength where it.length >= 0, "can't be negative"
+
+const no_amount: Amount = WrittenLength { length: 0 }
 
 type Count = Int where it >= 1, "must be 1 or more"
 
@@ -68,13 +85,13 @@ fn check_oversize(bracket: Pattern, oversize: Oversize) {
 fn run(options: Options) -> Bool {
   bracket = read_pattern(options.bracket)
   plate = Plate.new(if is_one_pipe(options) { bracket } else { read_pattern(options.plate) })
-  check_oversize(bracket, options.oversize)
+  check_oversize(bracket, options.oversize.length)
   job = Job {
     bracket,
     plate,
-    tolerance: options.tolerance,
-    wall: options.wall,
-    oversize: options.oversize,
+    tolerance: options.tolerance.length,
+    wall: options.wall.length,
+    oversize: options.oversize.length,
   }
 
   Listing { fits, left_out } = listing(job)
