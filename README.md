@@ -30,6 +30,10 @@ Each file has a line `X Y DIAMETER` for each hole, and `#` starts a comment. Cen
 numbers, with y pointing up, and a diameter may have six decimal places. Use one unit for all of
 them, so for a center at 12.5 mm, write everything in tenths.
 
+The program can't tell if a file has lost holes or corners, and may then tell you to drill into a
+lost hole. That can happen if a file is cut short, or if two are joined and the first has no final
+line break, so that `30 0 5 # last` and `10 21 6` become one line.
+
 | Option | Effect |
 |-|-|
 | `--tolerance LENGTH` | Diameters match if they differ by at most this. Without it, they must be equal. Centers always have to coincide exactly. |
@@ -37,7 +41,8 @@ them, so for a center at 12.5 mm, write everything in tenths.
 | `--oversize LENGTH` | How much larger in diameter you drill a new hole than the bracket's. It's 0 without it. |
 | `--top N` | Prints only the best N placements. |
 
-A LENGTH is from 0 to 9223372036854.775807, with at most six decimal places.
+A LENGTH is from 0 to 9223372036854.775807, with at most six decimal places. An option that's given
+twice takes its last value, with no warning, so `--wall 3 --wall 0` asks for no wall.
 
 It exits with 0 if there's a placement, 1 if there's none, 2 for a bad file or option, and 3 if the
 output couldn't be written. If its reader goes away, as with `| head`, it exits with 141.

@@ -80,6 +80,28 @@ test "--wall leaves out what's too near a hole, and the heading goes by the rest
   })
 }
 
+test "an option that's given twice takes its last value" with scenarios {
+  with_tool(() => {
+    write_file("bracket", "0 0 4\n30 0 5\n10 20 6\n")
+    write_file("plate", "0 0 4\n30 0 5\n10 27 6\n")
+    expect run_command("bracket plate --wall 3 --wall 0").stdout.starts_with("2 placements.\n\n")
+    expect run_command("bracket plate --wall 0 --wall 3") == CommandResult {
+      stdout: """
+        1 placement.
+        Left out: 0 by the outline, 0 by no-drill areas, 1 by walls to holes.
+
+        1. 2 of 3 holes line up
+          flipped, turned 180 degrees
+          origin at (0, 0)
+          (0, 0): lines up with (0, 0)
+          (30, 0): lines up with (30, 0)
+          (10, 20): drill 6 at (10, -20)
+
+        """,
+    }
+  })
+}
+
 test "--wall is written as --tolerance is" with scenarios {
   with_tool(() => {
     result = run_command("bracket plate --wall={each("-1", "x", "0.0000001", "1e13")}")
