@@ -65,7 +65,6 @@ inline fn strip(holes: [Hole], axis: Axis, middle: i128, distance: i128, short: 
   is_short = holes.size - start > short and axis.of(holes[start + short]) > high
   rest = if is_short { holes[start..start + short] } else { holes[start..] }
   end = start + rest.partition_point(hole => axis.of(hole) <= high)
-  prove every i in end..holes.size { axis.of(holes[i]) > high }
   holes[start..end]
 }
 

@@ -66,18 +66,7 @@ fn group_by_size(holes: [Hole]) -> List<Group> {
     every hole in group.map.holes { holes.has(hole) }
   }
 
-  classes = holes.group_by(size_class).values()
-  groups = classes.map(class => Group.new(class))
-  prove every hole in holes {
-    any class in classes { class.has(hole) }
-  }
-
-  prove every class in classes {
-    every hole in class { holes.has(hole) }
-  }
-
-  prove every at in 0..classes.size { is_permutation(groups[at].map.holes, classes[at]) }
-  groups
+  holes.group_by(size_class).values().map(class => Group.new(class))
 }
 
 pub fn Plate.new(pattern: Pattern) -> Plate {

@@ -204,8 +204,9 @@ fn Job.check(self, close: [Pair], take placement: Placement, pair: Pair) -> Fit?
       @lines_up(placement, @bracket.holes[i]) == (i == pair.first or i == pair.second)
     }
 
+    // The close pairs are judged by this list, once it has every hole.
     invariant is_drilled.size == at
-    invariant every i in 0..at { is_drilled[i] == not @lines_up(placement, @bracket.holes[i]) }
+      and every i in 0..at { is_drilled[i] == not @lines_up(placement, @bracket.holes[i]) }
 
     landing = @landing(placement, hole)
     if landing is :breaks_in { return none }

@@ -235,6 +235,8 @@ proof fn Job.goes_on_to_one_hole(self, index: Index, wanted: Placement, p: Hole,
   @joins_at_most_one(wanted, @second_match(wanted), nearby)
 }
 
+// Why the close pairs settle whether a placement merges holes, and why the rest stay apart.
+
 // The list has just the pairs that would merge.
 spec fn Job.are_close_pairs(self, close: [Pair]) -> Bool {
   opaque
@@ -257,20 +259,11 @@ proof fn far_holes_are_apart(a: Point, b: Point, diameters: Int) {
 
   (across, up) = (max(a.x - b.x, b.x - a.x), max(a.y - b.y, b.y - a.y))
   prove square(across) == square(a.x - b.x) and square(up) == square(a.y - b.y)
-  longer_step_is_enough(max(across, up), min(across, up), diameters)
-}
-
-proof fn longer_step_is_enough(longer: Int, shorter: Int, diameters: Int) {
-  claim if 2_000_000 * longer > diameters >= 0 {
-    4_000_000_000_000 * (square(longer) + square(shorter)) > square(diameters)
-  }
 }
 
 proof fn Job.merges_either_way(self, a: Hole, b: Hole) {
   claim @would_merge(a, b) == @would_merge(b, a)
   claim not @would_merge(a, a)
-
-  prove distance_squared(a.center, b.center) == distance_squared(b.center, a.center)
 }
 
 proof fn Job.close_pairs_decide(self, close: [Pair], placement: Placement, is_drilled: [Bool]) {
