@@ -80,8 +80,8 @@ With `--oversize 0.5`, the last line of the first example gives the size that yo
 
 It's this larger hole that has to clear the plate's holes, stay inside the outline, avoid the areas
 and leave the wall, so an oversize can shorten the list. As always, a placement that would overlap
-or touch one of the plate's holes is dropped without a count, and the others that go are counted on
-the "Left out" line.
+or touch one of the plate's holes is dropped without a count, and one that fails on a shape or the
+wall is counted on the "Left out" line.
 
 Two of the bracket's holes are apart if, at their own diameters, they neither touch nor overlap. If
 both are to be drilled, and would touch or overlap at the sizes that are drilled, the placement is
@@ -173,5 +173,5 @@ their own (src/builder.tests). The placements are compared with a model that tri
 holes, and for centers from -10 to 10, with one that tries every turn. Lists with shapes and a wall
 are compared with a model that measures every gap (src/limits_model.tests). That model and the one
 of pairs are tried with an oversize too. The built program is also run on a plate of 10,000 holes,
-and timed with wide holes among them, and with 100 corners and 20 areas. Long plates of 100,000 holes
-are timed upright, and in other shapes, against the same holes along x.
+and timed with wide holes among them, and with 100 corners and 20 areas. Long plates of 100,000
+holes are timed upright, and in other shapes, against the same holes along x.
