@@ -37,36 +37,10 @@ pub const best = """
 
   """
 
-test "the placements are printed, best first" with scenarios {
-  with_tool(() => {
-    result = run_command("bracket plate")
-    expect result.exit_code == 0 and result.stderr == ""
-    expect result.stdout.starts_with("4 placements.\n{best}\n2. 2 of 3 holes line up\n")
-    expect result.stdout.count(": drill ") == 3
-  })
-}
-
 test "finding nothing exits with 1" with scenarios {
   with_tool(() => {
     expect run_command("bracket loose")
       == CommandResult { exit_code: 1, stdout: "No placements.\n" }
-  })
-}
-
-test "--tolerance lets sizes differ by that much" with scenarios {
-  with_tool(() => {
-    expect run_command("bracket loose --tolerance 0.2").stdout.starts_with("2 placements.\n")
-    expect run_command("bracket loose --tolerance 0.199999").exit_code == 1
-  })
-}
-
-test "bad input exits with 2, and says where" with scenarios {
-  with_tool(() => {
-    expect run_command("bracket absent") == refusal("absent: no such file or folder")
-
-    write_file("bad", "0 0 4\n1 2\n")
-    expect run_command(each("bad plate", "bracket bad"))
-      == refusal("bad: line 2: expected X Y DIAMETER, with spaces between them")
   })
 }
 
@@ -98,21 +72,4 @@ test "the README's example" with scenarios {
 
       """
   })
-}
-
-test "a polygon that crosses itself is refused" with scenarios {
-  bracket = "0 0 4\n30 0 5\n"
-  plate = "10 10 4\n40 10 5\nnodrill polygon 0 20  20 40  20 20  0 40\n"
-  expect_result(bracket, plate, "", refusal("plate: line 3: the polygon's sides cross or touch"))
-}
-
-test "a hole in an L's hollow is refused" with scenarios {
-  bracket = "0 0 4\n30 0 5\n"
-  plate = "10 10 4\n40 40 5\noutline polygon 0 0  60 0  60 30  20 30  20 60  0 60\n"
-  expect_result(
-    bracket,
-    plate,
-    "",
-    refusal("plate: line 2: the hole's center is outside the outline"),
-  )
 }

@@ -151,6 +151,13 @@ test "holes that touch in the bracket may both be drilled oversize" with scenari
   expect_result(bracket, plate, "--oversize 1.5 --top 1", CommandResult { stdout })
 }
 
+test "an oversize may not make the ends of a chain of three holes touch" with scenarios {
+  bracket = "0 0 4\n30 0 5\n10 20 6\n14 20 6\n18 20 6\n"
+  plate = "0 0 4\n30 0 5\n"
+  stdout = "No placements.\n"
+  expect_result(bracket, plate, "--oversize 2", CommandResult { exit_code: 1, stdout })
+}
+
 test "a placement that merges holes isn't counted under the outline" with scenarios {
   bracket = "0 0 4\n30 0 5\n10 20 6\n17 20 6\n"
   plate = "0 0 4\n30 0 5\n10 20 6\noutline polygon -10 -10 40 -10 40 30 -10 30\n"

@@ -25,6 +25,17 @@ test "--wall leaves out what's too near a hole, and the heading goes by the rest
   })
 }
 
+test "a new hole needs its wall to a plate hole that lines up" with scenarios {
+  bracket = "0 0 4\n30 0 5\n6 8 6\n"
+  plate = "0 0 4\n30 0 5\n"
+  stdout = """
+    No placements.
+    Left out: 0 by the outline, 0 by no-drill areas, 2 by walls to holes.
+
+    """
+  expect_result(bracket, plate, "--wall 5.000001", CommandResult { exit_code: 1, stdout })
+}
+
 test "a wall of 0.001 leaves out a hole that only its exact position would keep clear"
     with scenarios {
   with_tool(() => {
