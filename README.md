@@ -169,9 +169,9 @@ The program would crash, and not print a wrong answer, if one of these failed:
 
 The tests run the command on drawn patterns of up to 12 and 36 holes, out to the ends of 64 bits.
 They read its text back, lay the bracket as described above, and check every line in arithmetic of
-their own (src/builder.tests). The placements are compared with a model that tries every pair of
+their own (src/testing/builder.tests). The placements are compared with a model that tries every pair of
 holes, and for centers from -10 to 10, with one that tries every turn. Lists with shapes and a wall
-are compared with a model that measures every gap (src/limits_model.tests). That model and the one
+are compared with a model that measures every gap (src/testing/limits_model.tests). That model and the one
 of pairs are tried with an oversize too. The built program is also run on a plate of 10,000 holes,
 and timed with wide holes among them, and with 100 corners and 20 areas. Long plates of 100,000
 holes are timed upright, and in other shapes, against the same holes along x.

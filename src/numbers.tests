@@ -1,5 +1,5 @@
-import ./bench
-import ./builder
+import ./testing/geometry
+import ./testing/builder
 
 fn both(numerator: Int, denominator: Int) -> Text {
   (top, bottom) = (Integer.from_int(numerator), Integer.from_int(denominator))
@@ -28,13 +28,13 @@ test "a fraction keeps its value, and is in lowest terms" (numerator: i32, below
 test "a decimal is the nearest thousandth, and reads back" (numerator: Int, below: u32, shift: u8) {
   top = Integer.from_int(numerator).shl(shift / 2)
   bottom = Integer.from_int(Int(below) + 1)
-  builder.expect_nearest(rounded(top, bottom), bench.ratio(top, bottom))
+  builder.expect_nearest(rounded(top, bottom), geometry.ratio(top, bottom))
 }
 
 test "decimals are right on both sides of zero, and where they carry" {
   bottom = Integer.from_int(each(1997, 2000, 2003))
   for numerator in -2100..=2100 {
     top = Integer.from_int(numerator)
-    builder.expect_nearest(rounded(top, bottom), bench.ratio(top, bottom))
+    builder.expect_nearest(rounded(top, bottom), geometry.ratio(top, bottom))
   }
 }

@@ -1,7 +1,7 @@
 // Does what a builder would: reads the printed text, lays the bracket as README.md says to, and
 // looks at each hole. It knows only the two files and the text.
 import big { Integer }
-import ./bench { Fraction, Laying, Mark, center, leaves_a_wall, lines_up, ratio, whole }
+import ./geometry { Fraction, Laying, Mark, center, is_apart_from, lines_up, ratio, whole }
 import ./cases { Case, Circle, length_text }
 
 fn after(text: Str, prefix: Str) -> Text {
@@ -102,7 +102,7 @@ fn follow_line(line: Str, hole: Circle, laying: Laying, case: Case) -> Bool {
   drill = hole.millionths + case.oversize
   expect size == length_text(drill).trim_end_chars("0").trim_suffix(".")
   expect read_mark(position) == at
-  expect case.plate.all(other => leaves_a_wall(at, drill, other))
+  expect case.plate.all(other => is_apart_from(at, drill, other))
   false
 }
 

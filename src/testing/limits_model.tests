@@ -1,6 +1,6 @@
 // A slow model of outlines, no-drill areas and walls, in the tests' own fractions. It measures
 // every gap, with no shortcuts.
-import ./bench { Fraction, Laying, Mark, center, lines_up, whole }
+import ./geometry { Fraction, Laying, Mark, center, lines_up, whole }
 import ./cases { Case, Circle }
 
 pub type Figure = round(Circle) | corners(List<(Int, Int)>)

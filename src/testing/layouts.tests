@@ -1,7 +1,7 @@
 // Draws a plate with shapes and a wall. The numbers start small and round, so that gaps often equal
 // the wall, and are then scaled up and moved, as far as the ends of 64 bits.
 import random
-import ./bench { center }
+import ./geometry { center }
 import ./cases { Case, Circle, file_text, length_text }
 import ./limits_model { Figure, Limits }
 

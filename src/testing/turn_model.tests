@@ -2,9 +2,9 @@
 // every turn that has a rational cosine and sine, with every shift that puts two holes on holes.
 import big { Integer }
 import random
-import ./holes { Pattern }
-import ./plate { Plate }
-import ./search { Fit, Job }
+import ../holes { Pattern }
+import ../plate { Plate }
+import ../search { Fit, Job }
 
 // Diameters are in tenths.
 data Circle { x: Int, y: Int, tenths: Int }

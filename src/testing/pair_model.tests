@@ -1,7 +1,7 @@
-// A second model of the spec, for coordinates that are too large to try every turn. It lays each
+// A slow model of the spec, for coordinates that are too large to try every turn. It lays each
 // pair of the bracket's holes on each pair of the plate's, with no index, and keeps a set.
 import big { Integer }
-import ./bench { Laying, Mark, center, leaves_a_wall, lines_up, whole }
+import ./geometry { Laying, Mark, center, is_apart_from, lines_up, whole }
 import ./cases { Case, Circle }
 
 // Returns the laying that takes a to p and b to q, which are the same distance apart.
@@ -26,11 +26,11 @@ fn is_listed(laying: Laying, case: Case) -> Bool {
   for hole in case.bracket {
     at = laying.lay(hole)
     if case.plate.any(other => lines_up(at, hole.millionths, other, case.tolerance)) { continue }
-    if not case.plate.all(other => leaves_a_wall(at, hole.millionths + case.oversize, other)) {
+    if not case.plate.all(other => is_apart_from(at, hole.millionths + case.oversize, other)) {
       return false
     }
 
-    if drilled.any(other => run_together(laying, hole, other, case.oversize)) { return false }
+    if drilled.any(other => would_merge(laying, hole, other, case.oversize)) { return false }
     drilled.push(hole)
   }
 
@@ -38,10 +38,10 @@ fn is_listed(laying: Laying, case: Case) -> Bool {
 }
 
 // The holes are apart in the bracket, but touch or overlap where they're drilled on the plate.
-fn run_together(laying: Laying, a: Circle, b: Circle, oversize: Int) -> Bool {
+fn would_merge(laying: Laying, a: Circle, b: Circle, oversize: Int) -> Bool {
   drilled_b = Circle { x: 0, y: 0, millionths: b.millionths + oversize }
-  leaves_a_wall(center(a), a.millionths, b)
-    and not leaves_a_wall(step(laying.lay(b), laying.lay(a)), a.millionths + oversize, drilled_b)
+  is_apart_from(center(a), a.millionths, b)
+    and not is_apart_from(step(laying.lay(b), laying.lay(a)), a.millionths + oversize, drilled_b)
 }
 
 fn squared_length(a: Circle, b: Circle) -> Integer {

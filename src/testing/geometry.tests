@@ -60,8 +60,8 @@ pub fn lines_up(at: Mark, millionths: Int, other: Circle, tolerance: Int) -> Boo
   (millionths - other.millionths).abs() <= tolerance and at == center(other)
 }
 
-// Returns true if there's a wall between a hole at this mark and the other.
-pub fn leaves_a_wall(at: Mark, millionths: Int, other: Circle) -> Bool {
+// Returns true if a hole at this mark neither touches nor overlaps the other.
+pub fn is_apart_from(at: Mark, millionths: Int, other: Circle) -> Bool {
   // This is the inner loop of every test, so it doesn't put its fractions in lowest terms.
   (x, y) = (at.x, at.y)
   across = x.top.sub(x.bottom.mul_int(other.x)).mul(y.bottom)
