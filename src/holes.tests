@@ -41,7 +41,7 @@ test "a comment that ends with CR alone doesn't swallow the holes after it" {
   expect Pattern.parse("0 0 4 # first\r\r\n9 0 4 # last\r").holes.size == 2
 }
 
-test "nor does one that ends with Unicode's line separator" {
+test "a comment that ends with Unicode's line separator doesn't swallow the holes after it" {
   expect Pattern.parse("0 0 4\n50 0 5 # right\u{2028}1 20 6\n") fails InvalidLine {
     number: 2,
     problem: :odd_line_break,
@@ -91,7 +91,7 @@ test "a file has just the holes that an editor shows, or is refused for how a li
   expect_read_as_shown(rows)
 }
 
-test "that's so for each way that a line can end before a hole" {
+test "a hole after any kind of line break is read, or its file is refused" {
   expect_read_as_shown([
     Row { has_hole: each(false, true), has_comment: each(false, true), ending: each(Ending.all) },
     Row { has_hole: true, has_comment: false, ending: :lf },

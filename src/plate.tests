@@ -31,7 +31,7 @@ test "sizes may differ either way by the tolerance, and no more" {
   expect land("0 0 4", 0, 0, 4.000001) == :breaks_in
 }
 
-test "touching breaks in, but the thinnest wall doesn't" {
+test "a hole that touches another breaks in, but the thinnest metal between them is enough" {
   (x, y) = (each(-3, 3), each(-4, 4))
   expect land("0 0 6", x, y, 4) == :breaks_in
   expect land("0 0 6", x, y, 3.999999) == :needs_drilling

@@ -28,13 +28,13 @@ test "a polygon may be concave, and have a corner along a straight edge" {
   expect problem(points([0, 0, 3, 0, 6, 0, 6, 2, 2, 2, 2, 6, 0, 6])) is none
 }
 
-test "it needs three corners, all different" {
+test "a polygon needs three corners, all different" {
   expect problem(points([0, 0, 9, 0])) == :polygon_fields
   expect problem(points([0, 0, 9, 0, 0, 9, 0, 0])) == :repeated_corner
   expect problem(points([0, 0, 2, 2, 4, 0, 4, 4, 2, 2, 0, 4])) == :repeated_corner
 }
 
-test "sides may not cross, touch or double back" {
+test "a polygon's sides may not cross, touch or double back" {
   expect problem(points([0, 0, 4, 4, 4, 0, 0, 4])) == :tangled_sides
   expect problem(points([0, 0, 4, 0, 4, 4, 2, 0, 0, 4])) == :tangled_sides
   expect problem(points([0, 0, 4, 4, 2, 2])) == :tangled_sides

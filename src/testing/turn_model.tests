@@ -147,6 +147,9 @@ test "the search lists just what the model does, once each and best first" (seed
   compare_with_model(seed, reach: 3, most_in_bracket: 5, most_in_plate: 14)
 }
 
-test "it does so for wider patterns with more holes too" (seed: u64, reach: Reach) {
+test "the search lists just what the model does, for wider patterns with more holes" (
+  seed: u64,
+  reach: Reach,
+) {
   compare_with_model(seed, reach, most_in_bracket: 10, most_in_plate: 30)
 }
