@@ -1,18 +1,10 @@
-import ./holes { Pattern }
-import ./plate { Plate }
+import ./testing/jobs { job_from_text }
 import ./search { Oversize }
 import ./wall { Wall }
 
 // Returns how many placements are listed, and then how many are left out for each reason.
 fn tally(moved: Str, plate: Str, wall: Wall = 0, oversize: Oversize = 0) -> List<Int> {
-  Listing { fits, left_out } = listing(Job {
-    bracket: Pattern.parse(moved),
-    plate: Plate.new(Pattern.parse(plate)),
-    tolerance: 0,
-    wall,
-    oversize,
-  })
-
+  Listing { fits, left_out } = listing(job_from_text(moved, plate, wall: wall, oversize: oversize))
   [fits.size, left_out.outline, left_out.no_drill, left_out.thin_wall]
 }
 

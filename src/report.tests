@@ -1,10 +1,8 @@
-import ./holes { Pattern }
-import ./plate { Plate }
+import ./testing/jobs { job_from_text }
 import ./search { Oversize }
 
-fn entries(bracket_text: Str, plate: Str, oversize: Oversize = 0) -> List<Text> {
-  bracket = Pattern.parse(bracket_text)
-  job = Job { bracket, plate: Plate.new(Pattern.parse(plate)), tolerance: 0, oversize }
+fn entries(bracket: Str, plate: Str, oversize: Oversize = 0) -> List<Text> {
+  job = job_from_text(bracket, plate, oversize: oversize)
   job.fits().map(fit => entry(1, fit, job))
 }
 

@@ -42,7 +42,7 @@ fn within(edit rng: random.Rng, limit: Int) -> Complex {
   Complex { x: rng.between(-limit, limit), y: rng.between(-limit, limit) }
 }
 
-fn one_of(edit rng: random.Rng, choices: [Int]) -> Int { choices[rng.below(choices.size)] }
+pub fn one_of(edit rng: random.Rng, choices: [Int]) -> Int { choices[rng.below(choices.size)] }
 
 // Most holes have one size. The others are just within a tolerance of it or just outside, or touch
 // or just miss one that's a few units away.

@@ -2,7 +2,7 @@
 // the wall, and are then scaled up and moved, as far as the ends of 64 bits.
 import random
 import ./geometry { center }
-import ./cases { Case, Circle, file_text, length_text }
+import ./cases { Case, Circle, file_text, length_text, one_of }
 import ./limits_model { Figure, Limits }
 
 pub data Layout { case: Case, limits: Limits }
@@ -13,8 +13,6 @@ pub table Zoom | factor: Int | length_factor: Int {
   vast         | 1 << 36     | 1 << 36
   utmost       | 1 << 56     | 1 << 36
 }
-
-fn one_of(edit rng: random.Rng, choices: [Int]) -> Int { choices[rng.below(choices.size)] }
 
 // The directions go once around, and each is less than a quarter turn from the last.
 const directions: List<(Int, Int)> = [

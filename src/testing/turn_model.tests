@@ -2,8 +2,7 @@
 // every turn that has a rational cosine and sine, with every shift that puts two holes on holes.
 import big { Integer }
 import random
-import ../holes { Pattern }
-import ../plate { Plate }
+import ./jobs { job_from_text }
 import ../search { Fit, Job }
 
 // Diameters are in tenths.
@@ -108,8 +107,8 @@ fn answer(fit: Fit, job: Job) -> Answer {
   }
 }
 
-fn pattern(circles: [Circle]) -> Pattern {
-  Pattern.parse(circles.map(hole => "{hole.x} {hole.y} {hole.tenths}e-1").join("\n"))
+fn file_text(circles: [Circle]) -> Text {
+  circles.map(hole => "{hole.x} {hole.y} {hole.tenths}e-1").join("\n")
 }
 
 // The sizes are chosen so that holes often match, miss, touch and overlap.
@@ -130,12 +129,11 @@ fn compare_with_model(seed: u64, reach: Reach, most_in_bracket: Int, most_in_pla
   bracket = random_circles(edit rng, 2 + rng.below(most_in_bracket - 1), reach)
   plate = random_circles(edit rng, 2 + rng.below(most_in_plate - 1), reach)
   is_tolerant = rng.below(2) == 0
-  job = Job {
-    bracket: pattern(bracket),
-    plate: Plate.new(pattern(plate)),
+  job = job_from_text(
+    file_text(bracket),
+    file_text(plate),
     tolerance: if is_tolerant { 0.2 } else { 0 },
-  }
-
+  )
   answers = job.fits().map(fit => answer(fit, job))
   expected = model(bracket, plate, if is_tolerant { 2 } else { 0 }, reach)
   expect Set.of(answers) == expected
