@@ -1,7 +1,7 @@
 // Plane geometry with no rounding. Products of coordinates outgrow 128 bits, so these are big
 // integers.
 import big { Integer }
-import ./holes { Point }
+import ./measures { Point }
 
 pub data Vector { x: Integer, y: Integer }
 

@@ -1,5 +1,5 @@
 // Finds the holes that are near a point, without looking at all of them.
-import ./holes { Hole, Point, has_distinct_centers }
+import ./measures { Hole, Point, has_distinct_centers }
 
 type Axis = x | y
 

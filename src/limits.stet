@@ -1,10 +1,10 @@
 // Leaves out the placements that would drill where the plate can't take it, and counts them.
 import parallel
-import ./holes { Hole }
+import ./measures { Hole }
 import ./placement { Placement }
 import ./search { Fit, Job, are_apart, times_listed }
 import ./shapes { Shape }
-import ./wall { Drilling, NewHole, excess }
+import ./wall { Drilling, NewHole }
 
 part proofs/limits
 

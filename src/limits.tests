@@ -1,5 +1,5 @@
-import ./testing/jobs { job_from_text }
 import ./search { Oversize }
+import ./testing/jobs { job_from_text }
 import ./wall { Wall }
 
 // Returns how many placements are listed, and then how many are left out for each reason.

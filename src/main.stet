@@ -4,8 +4,9 @@
 import cli
 import io
 import system
-import ./holes { InvalidLine, Length, Pattern }
 import ./limits { Listing, listing }
+import ./measures { Length }
+import ./pattern { InvalidLine, Pattern }
 import ./plate { Plate }
 import ./report
 import ./search { Job, Oversize }

@@ -1,5 +1,5 @@
-import ./testing/geometry
 import ./testing/builder
+import ./testing/geometry
 
 fn both(numerator: Int, denominator: Int) -> Text {
   (top, bottom) = (Integer.from_int(numerator), Integer.from_int(denominator))

@@ -1,7 +1,7 @@
 // A way to lay the bracket down: flip it or not, turn it about its origin, and then shift it.
 import big { Integer }
 import ./exact { Position, Spot, Vector, distance_squared, square, squared_distance }
-import ./holes { Point }
+import ./measures { Point }
 
 part proofs/placement, proofs/any_angle
 

@@ -2,7 +2,8 @@
 import big { Integer }
 import ./exact { Position, Spot, Vector, floor, is_floor, square }
 import ./hole_map { HoleMap }
-import ./holes { Diameter, Hole, Length, Pattern, has_distinct_centers, units_per_radius }
+import ./measures { Diameter, Hole, Length, has_distinct_centers, units_per_radius }
+import ./pattern { Pattern }
 import ./shapes { Shape }
 import ./wall { NewHole }
 

@@ -1,4 +1,4 @@
-import ./holes { Point }
+import ./measures { Point }
 
 // Lands a hole at (x / denominator, y / denominator).
 fn land(
@@ -11,6 +11,7 @@ fn land(
   oversize: Length = 0,
 ) -> Landing {
   spot = Spot { numerator: Vector.to(Point { x, y }), denominator: Integer.from_int(denominator) }
+
   Plate.new(Pattern.parse(plate)).landing(spot, diameter, tolerance, diameter + oversize)
 }
 

@@ -1,6 +1,7 @@
 // A polygon whose sides neither cross nor touch, and what's inside it.
 import ./exact { Position, Spot, is_floor }
-import ./holes { Point, Problem }
+import ./measures { Point }
+import ./pattern { Problem }
 import ./segment { Bounds, Segment }
 import ./wall { Drilling, NewHole }
 

@@ -1,7 +1,7 @@
 // The text that tells the builder how to lay the bracket, and where to drill.
 import ./exact { Position, Spot }
-import ./holes { Diameter, Hole, Point }
 import ./limits { LeftOut }
+import ./measures { Diameter, Hole, Point }
 import ./numbers { fraction, rounded, says_exactly, says_nearly }
 import ./placement { Placement }
 import ./plate { is_match }

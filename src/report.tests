@@ -1,5 +1,5 @@
-import ./testing/jobs { job_from_text }
 import ./search { Oversize }
+import ./testing/jobs { job_from_text }
 
 fn entries(bracket: Str, plate: Str, oversize: Oversize = 0) -> List<Text> {
   job = job_from_text(bracket, plate, oversize: oversize)

@@ -4,7 +4,8 @@ import big { Integer }
 import parallel
 import ./exact { distance_squared, square, squared_distance }
 import ./hole_map { is_within, left_to_right }
-import ./holes { Diameter, Hole, Length, Pattern, Point, has_distinct_centers, units_per_radius }
+import ./measures { Diameter, Hole, Length, Point, has_distinct_centers, units_per_radius }
+import ./pattern { Pattern }
 import ./placement { Placement, Side }
 import ./plate { Landing, Plate, Tolerance, are_compatible, is_match, judged_alike, meets }
 import ./wall { Wall }

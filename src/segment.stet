@@ -1,6 +1,6 @@
 // One straight side of a polygon.
 import ./exact { Position, Spot, Vector, is_floor, square }
-import ./holes { Point }
+import ./measures { Point }
 import ./wall { Drilling, NewHole, exceed_alike, is_no_longer, offsets_alike }
 
 part proofs/segment

@@ -1,7 +1,7 @@
 // The shape of an outline or of a no-drill area, and where a hole lies against it.
 import big { Integer }
 import ./exact { Vector }
-import ./holes { Hole, Point, units_per_radius }
+import ./measures { Hole, Point, units_per_radius }
 import ./polygon { Polygon }
 import ./wall { Drilling, NewHole }
 

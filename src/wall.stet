@@ -1,7 +1,7 @@
 // A hole to drill, and the metal that has to be left around it.
 import big { Integer }
 import ./exact { Position, Spot, floor, is_floor, square }
-import ./holes { Diameter, Hole, Length, Point, units_per_radius }
+import ./measures { Diameter, Hole, Length, Point, units_per_radius }
 
 part proofs/wall
 

@@ -1,12 +1,12 @@
 // Runs the command on drawn patterns, and compares what it prints with the slow models.
 import server/scenarios { CommandResult, run_command, write_file }
+import ../main { with_tool }
 import ../testing/builder
 import ../testing/cases {
   Case, Circle, Scale, draw_case, draw_extreme_case, draw_huddle, file_text,
 }
 import ../testing/layouts { Layout, Zoom, draw_layout }
 import ../testing/limits_model { Figure, Limits, Verdict, verdict }
-import ../main { with_tool }
 import ../testing/pair_model
 
 fn run_case(case: Case, options: Str = "") -> CommandResult {

@@ -1,8 +1,8 @@
 // Does what a builder would: reads the printed text, lays the bracket as README.md says to, and
 // looks at each hole. It knows only the two files and the text.
 import big { Integer }
-import ./geometry { Fraction, Laying, Mark, center, is_apart_from, lines_up, ratio, whole }
 import ./cases { Case, Circle, length_text }
+import ./geometry { Fraction, Laying, Mark, center, is_apart_from, lines_up, ratio, whole }
 
 fn after(text: Str, prefix: Str) -> Text {
   text.strip_prefix(prefix) else panic("expected '{prefix}' to start '{text}'")

@@ -1,4 +1,4 @@
-import ../holes { Pattern }
+import ../pattern { Pattern }
 import ../plate { Plate, Tolerance }
 import ../search { Job, Oversize }
 import ../wall { Wall }

@@ -1,8 +1,8 @@
 // Draws a plate with shapes and a wall. The numbers start small and round, so that gaps often equal
 // the wall, and are then scaled up and moved, as far as the ends of 64 bits.
 import random
-import ./geometry { center }
 import ./cases { Case, Circle, file_text, length_text, one_of }
+import ./geometry { center }
 import ./limits_model { Figure, Limits }
 
 pub data Layout { case: Case, limits: Limits }

@@ -1,7 +1,7 @@
 // A slow model of outlines, no-drill areas and walls, in the tests' own fractions. It measures
 // every gap, with no shortcuts.
-import ./geometry { Fraction, Laying, Mark, center, lines_up, whole }
 import ./cases { Case, Circle }
+import ./geometry { Fraction, Laying, Mark, center, lines_up, whole }
 
 pub type Figure = round(Circle) | corners(List<(Int, Int)>)
 

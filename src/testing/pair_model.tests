@@ -1,8 +1,8 @@
 // A slow model of the spec, for coordinates that are too large to try every turn. It lays each
 // pair of the bracket's holes on each pair of the plate's, with no index, and keeps a set.
 import big { Integer }
-import ./geometry { Laying, Mark, center, is_apart_from, lines_up, whole }
 import ./cases { Case, Circle }
+import ./geometry { Laying, Mark, center, is_apart_from, lines_up, whole }
 
 // Returns the laying that takes a to p and b to q, which are the same distance apart.
 fn joining(is_flipped: Bool, a: Circle, b: Circle, p: Circle, q: Circle) -> Laying {

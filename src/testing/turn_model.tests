@@ -2,8 +2,8 @@
 // every turn that has a rational cosine and sine, with every shift that puts two holes on holes.
 import big { Integer }
 import random
-import ./jobs { job_from_text }
 import ../search { Fit, Job }
+import ./jobs { job_from_text }
 
 // Diameters are in tenths.
 data Circle { x: Int, y: Int, tenths: Int }

@@ -1,17 +1,7 @@
 // A part's holes and shapes, and the text that describes them.
+import ./measures { Diameter, Hole, Length, Point, has_distinct_centers }
 import ./polygon { Polygon }
 import ./shapes { Shape }
-
-pub data Point { x: Int, y: Int }
-
-// Six places are enough to write a 64th of an inch exactly.
-pub type Length = Decimal(6)
-pub type Diameter = Length where it > 0
-
-// Dividing a diameter's millionths by this gives its radius.
-pub const units_per_radius = 2_000_000
-
-pub data Hole { center: Point, diameter: Diameter }
 
 // With no outline, the part is endless.
 pub type Pattern {
@@ -20,12 +10,6 @@ pub type Pattern {
   pub readonly no_drill: List<Shape>,
 }
   claim has_distinct_centers(@holes)
-
-pub spec fn has_distinct_centers(holes: [Hole]) -> Bool {
-  every i in 0..holes.size {
-    every j in 0..i { holes[i].center != holes[j].center }
-  }
-}
 
 pub table Problem | message: Str {
   wrong_fields    | "expected X Y DIAMETER, with spaces between them"

@@ -1,0 +1,17 @@
+// Points, lengths and holes, which the rest of the program is written in.
+pub data Point { x: Int, y: Int }
+
+// Six places are enough to write a 64th of an inch exactly.
+pub type Length = Decimal(6)
+pub type Diameter = Length where it > 0
+
+// Dividing a diameter's millionths by this gives its radius.
+pub const units_per_radius = 2_000_000
+
+pub data Hole { center: Point, diameter: Diameter }
+
+pub spec fn has_distinct_centers(holes: [Hole]) -> Bool {
+  every i in 0..holes.size {
+    every j in 0..i { holes[i].center != holes[j].center }
+  }
+}
