@@ -1,4 +1,4 @@
-// Points, lengths and holes, which the rest of the program is written in.
+// Points, lengths and circles, which the rest of the program is written in.
 pub data Point { x: Int, y: Int }
 
 // Six places are enough to write a 64th of an inch exactly.
@@ -8,7 +8,10 @@ pub type Diameter = Length where it > 0
 // Dividing a diameter's millionths by this gives its radius.
 pub const units_per_radius = 2_000_000
 
-pub data Hole { center: Point, diameter: Diameter }
+pub data Circle { center: Point, diameter: Diameter }
+
+// A circle that's cut out of a part. A round outline or no-drill area is just a Circle.
+pub type Hole = Circle
 
 pub spec fn has_distinct_centers(holes: [Hole]) -> Bool {
   every i in 0..holes.size {

@@ -1,5 +1,5 @@
 // A part's holes and shapes, and the text that describes them.
-import ./measures { Diameter, Hole, Length, Point, has_distinct_centers }
+import ./measures { Circle, Diameter, Hole, Length, Point, has_distinct_centers }
 import ./polygon { Polygon }
 import ./shapes { Shape }
 
@@ -35,7 +35,7 @@ spec fn are_point(x: [u8], y: [u8], point: Point) -> Bool {
 }
 
 // The last three words, from this one on, are the circle's X, Y and DIAMETER.
-spec fn ends_with_circle(content: Str, first: Size, circle: Hole) -> Bool {
+spec fn ends_with_circle(content: Str, first: Size, circle: Circle) -> Bool {
   words = content.word_list()
   words.size == first + 3
     and are_point(words[first], words[first + 1], circle.center)
@@ -75,12 +75,12 @@ fn parse_point(x_text: Str, y_text: Str) -> Point {
   Point { x, y }
 }
 
-fn parse_circle(words: [Str], if_miscounted: Problem) -> Hole {
+fn parse_circle(words: [Str], if_miscounted: Problem) -> Circle {
   [x_text, y_text, diameter_text] = words else fail if_miscounted
   center = parse_point(x_text, y_text)
   length = Length.read(diameter_text) else fail Problem.bad_diameter
   diameter = Diameter.of(length) else fail Problem.bad_diameter
-  Hole { center, diameter }
+  Circle { center, diameter }
 }
 
 fn parse_polygon(words: [Str]) -> Polygon {

@@ -114,8 +114,8 @@ test "any text is read or refused without a panic" (text: Text) {
 test "shapes may be anywhere among the holes" {
   pattern = Pattern.parse("nodrill circle 1 2 3\n0 0 4\n outline\tcircle 0 -1 9.5 # a disc\n1 0 4")
   expect pattern.holes == [hole(0, 0, 4), hole(1, 0, 4)]
-  expect pattern.outline == :circle(hole(0, -1, 9.5))
-  expect pattern.no_drill == [:circle(hole(1, 2, 3))]
+  expect pattern.outline == :circle(Circle { center: Point { x: 0, y: -1 }, diameter: 9.5 })
+  expect pattern.no_drill == [:circle(Circle { center: Point { x: 1, y: 2 }, diameter: 3 })]
 }
 
 fn expect_refused(shape: Str, problem: Problem) {

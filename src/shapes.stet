@@ -1,11 +1,11 @@
 // The shape of an outline or of a no-drill area, and where a hole lies against it.
 import big { Integer }
 import ./exact { Vector }
-import ./measures { Hole, Point, units_per_radius }
+import ./measures { Circle, Point, units_per_radius }
 import ./polygon { Polygon }
 import ./wall { Drilling, NewHole }
 
-pub type Shape = circle(Hole) | polygon(Polygon)
+pub type Shape = circle(Circle) | polygon(Polygon)
 
 // The hole is wholly inside the shape, and leaves its wall to the edge.
 pub spec fn Shape.has_inside(self, drilling: Drilling) -> Bool {

@@ -1,7 +1,7 @@
 // A hole to drill, and the metal that has to be left around it.
 import big { Integer }
 import ./exact { Position, Spot, floor, is_floor, square }
-import ./measures { Diameter, Hole, Length, Point, units_per_radius }
+import ./measures { Circle, Diameter, Length, Point, units_per_radius }
 
 part proofs/wall
 
@@ -23,12 +23,12 @@ pub spec fn Drilling.clears(self, offset: Position, diameter: Int) -> Bool {
   excess(offset, @diameter + diameter) > 0 and excess(offset, @diameter + diameter + 2 * @wall) >= 0
 }
 
-pub spec fn Drilling.is_outside(self, circle: Hole) -> Bool {
+pub spec fn Drilling.is_outside(self, circle: Circle) -> Bool {
   @clears(@at.offset_from(circle.center), circle.diameter.units)
 }
 
 // The hole doesn't touch the circle's rim from within, and the gap to it is at least the wall.
-pub spec fn Drilling.is_inside(self, circle: Hole) -> Bool {
+pub spec fn Drilling.is_inside(self, circle: Circle) -> Bool {
   (offset, room) = (@at.offset_from(circle.center), circle.diameter.units - @diameter)
   room >= 2 * @wall and excess(offset, room) < 0 and excess(offset, room - 2 * @wall) <= 0
 }
@@ -89,7 +89,7 @@ pub fn NewHole.clears(self, offset: Spot, diameter: Length) -> Bool {
   order > 0 or (order == 0 and @wall > 0)
 }
 
-pub fn NewHole.is_outside(self, circle: Hole) -> Bool {
+pub fn NewHole.is_outside(self, circle: Circle) -> Bool {
   claim result == @drilling().is_outside(circle)
 
   reach = @reach(circle.diameter)
@@ -100,7 +100,7 @@ pub fn NewHole.is_outside(self, circle: Hole) -> Bool {
   @clears(@spot.offset_from(center), circle.diameter)
 }
 
-pub fn NewHole.is_inside(self, circle: Hole) -> Bool {
+pub fn NewHole.is_inside(self, circle: Circle) -> Bool {
   claim result == @drilling().is_inside(circle)
 
   room = circle.diameter.units - @width()

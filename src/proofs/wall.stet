@@ -22,7 +22,7 @@ pub proof fn Drilling.clears_along_an_axis(self, offset: Position, diameter: Int
   squares_rise(width * offset.over, 2_000_000 * longer)
 }
 
-pub proof fn NewHole.far_circles_are_clear(self, circle: Hole, far: Int) {
+pub proof fn NewHole.far_circles_are_clear(self, circle: Circle, far: Int) {
   require @diameter.units + circle.diameter.units + 2 * @wall.units < 2_000_000 * far
   claim @drilling().is_outside(circle)
     or (@x - far <= circle.center.x <= @x + far and @y - far <= circle.center.y <= @y + far)
@@ -92,7 +92,7 @@ pub proof fn offsets_alike(a: Position, b: Position, point: Point) {
   claim a.offset_from(point).is_same_as(b.offset_from(point))
 }
 
-pub proof fn Drilling.fares_alike(self, other: Drilling, circle: Hole) {
+pub proof fn Drilling.fares_alike(self, other: Drilling, circle: Circle) {
   require @is_same_as(other)
   claim @is_outside(circle) == other.is_outside(circle)
   claim @is_inside(circle) == other.is_inside(circle)
