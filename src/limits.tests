@@ -1,9 +1,8 @@
-import ./search { Oversize }
+import ./measures { Allowance }
 import ./testing/jobs { job_from_text }
-import ./wall { Wall }
 
 // Returns how many placements are listed, and then how many are left out for each reason.
-fn tally(moved: Str, plate: Str, wall: Wall = 0, oversize: Oversize = 0) -> List<Int> {
+fn tally(moved: Str, plate: Str, wall: Allowance = 0, oversize: Allowance = 0) -> List<Int> {
   Listing { fits, left_out } = listing(job_from_text(moved, plate, wall: wall, oversize: oversize))
   [fits.size, left_out.outline, left_out.no_drill, left_out.thin_wall]
 }

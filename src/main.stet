@@ -5,41 +5,44 @@ import cli
 import io
 import system
 import ./limits { Listing, listing }
-import ./measures { Length }
+import ./measures { Allowance, Length }
 import ./pattern { InvalidLine, Pattern }
 import ./plate { Plate }
 import ./report
-import ./search { Job, Oversize }
+import ./search { Job }
 
 // Lists every way to lay a bracket on a plate so that two or more holes line up.
 // Each file has a line "X Y DIAMETER" for each hole. It may also have one "outline SHAPE"
 // and any number of "nodrill SHAPE", where SHAPE is "circle X Y DIAMETER" or "polygon X Y X Y ...".
 data Options {
-  bracket: cli.File,              // the holes of the part that's moved
-  plate: cli.File,                // the holes of the part that stays still, and may be drilled
-  tolerance: Amount = no_amount,  // how much the diameters of matching holes may differ
-  wall: Amount = no_amount,       // the least metal to leave around a new hole
+  bracket: cli.File,  // the holes of the part that's moved
+  plate: cli.File,  // the holes of the part that stays still, and may be drilled
+  tolerance: AllowanceArgument = zero,  // how much the diameters of matching holes may differ
+  wall: AllowanceArgument = zero,  // the least metal to leave around a new hole
   // how much larger in diameter to drill a new hole than the bracket's
-  oversize: Amount = no_amount,
+  oversize: AllowanceArgument = zero,
   top: Count?,  // print only the best N placements
 }
 
-// A plain Length would be refused for its decimal places, even when it's only too large.
-data WrittenLength { length: Length }
+// A length on the command line, of either sign. It words its own refusal, since a plain Length
+// would be refused for its decimal places even when it's only too large.
+data LengthArgument { length: Length }
 
-WrittenLength is Shown {
+LengthArgument is Shown {
   fn text(self) -> Text { @length.text() }
 }
 
-WrittenLength is FromText {
+LengthArgument is FromText {
   misfit = "has to be a number from 0 to 9223372036854.775807, with at most 6 decimal places"
 
-  fn read(text: Str) -> WrittenLength? { WrittenLength { length: try Length.read(text) } }
+  fn read(text: Str) -> LengthArgument? { LengthArgument { length: try Length.read(text) } }
 }
 
-type Amount = WrittenLength where it.length >= 0, "can't be negative"
+// One that's also an Allowance. A negative length is read first, so that it gets this message.
+type AllowanceArgument = LengthArgument
+  where Allowance.of(it.length) is not none, "can't be negative"
 
-const no_amount: Amount = WrittenLength { length: 0 }
+const zero: AllowanceArgument = LengthArgument { length: 0 }
 
 type Count = Int where it >= 1, "must be 1 or more"
 
@@ -71,7 +74,7 @@ fn is_one_pipe(options: Options) -> Bool {
 }
 
 // Each size to drill has to be one that a file could hold.
-fn check_oversize(bracket: Pattern, oversize: Oversize) {
+fn check_oversize(bracket: Pattern, oversize: Allowance) {
   claim fails
     == any hole in bracket.holes { hole.diameter.units + oversize.units > Int.max_value() }
 

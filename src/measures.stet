@@ -5,6 +5,9 @@ pub data Point { x: Int, y: Int }
 pub type Length = Decimal(6)
 pub type Diameter = Length where it > 0
 
+// A tolerance, a wall or an oversize.
+pub type Allowance = Length where it >= 0
+
 // Dividing a diameter's millionths by this gives its radius.
 pub const units_per_radius = 2_000_000
 

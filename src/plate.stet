@@ -2,20 +2,17 @@
 import big { Integer }
 import ./exact { Position, Spot, Vector, floor, is_floor, square }
 import ./hole_map { HoleMap }
-import ./measures { Diameter, Hole, Length, has_distinct_centers, units_per_radius }
+import ./measures { Allowance, Diameter, Hole, Length, has_distinct_centers, units_per_radius }
 import ./pattern { Pattern }
 import ./shapes { Shape }
 import ./wall { NewHole }
 
 part proofs/plate
 
-// How much two diameters may differ and still be compatible.
-pub type Tolerance = Length where it >= 0, "can't be negative"
-
 pub type Landing = lines_up(Hole) | needs_drilling | breaks_in
 
 // The spec's rule for a match, of a hole at this position with one that's in the plate.
-pub spec fn is_match(at: Position, diameter: Diameter, tolerance: Tolerance, other: Hole) -> Bool {
+pub spec fn is_match(at: Position, diameter: Diameter, tolerance: Allowance, other: Hole) -> Bool {
   at.is_on(other.center)
     and -tolerance.units <= diameter.units - other.diameter.units <= tolerance.units
 }
@@ -82,7 +79,7 @@ pub fn Plate.new(pattern: Pattern) -> Plate {
   }
 }
 
-pub fn are_compatible(a: Diameter, b: Diameter, tolerance: Tolerance) -> Bool {
+pub fn are_compatible(a: Diameter, b: Diameter, tolerance: Allowance) -> Bool {
   (a.units - b.units).abs() <= tolerance.units
 }
 
@@ -108,7 +105,7 @@ fn Group.landing(
   x: i128,
   y: i128,
   diameter: Diameter,
-  tolerance: Tolerance,
+  tolerance: Allowance,
   drill: Diameter,
 ) -> Landing {
   spec at = spot.position()
@@ -163,7 +160,7 @@ pub fn Plate.landing(
   self,
   spot: Spot,
   diameter: Diameter,
-  tolerance: Tolerance,
+  tolerance: Allowance,
   drill: Diameter,
 ) -> Landing {
   spec at = spot.position()

@@ -7,7 +7,7 @@ fn land(
   y: Int,
   diameter: Diameter,
   denominator: Int = 1,
-  tolerance: Tolerance = 0,
+  tolerance: Allowance = 0,
   oversize: Length = 0,
 ) -> Landing {
   spot = Spot { numerator: Vector.to(Point { x, y }), denominator: Integer.from_int(denominator) }

@@ -1,7 +1,7 @@
-import ./search { Oversize }
+import ./measures { Allowance }
 import ./testing/jobs { job_from_text }
 
-fn entries(bracket: Str, plate: Str, oversize: Oversize = 0) -> List<Text> {
+fn entries(bracket: Str, plate: Str, oversize: Allowance = 0) -> List<Text> {
   job = job_from_text(bracket, plate, oversize: oversize)
   job.fits().map(fit => entry(1, fit, job))
 }
@@ -31,7 +31,7 @@ test "a position between whole numbers is given exactly, and as a decimal" {
 
 test "the oversize is added to the size to drill, and changes no other word" {
   (bracket, plate) = ("0 0 4\n50 0 5\n0 21 9.75", "100 100 4\n130 140 5")
-  (oversize, size) = each((Oversize(0.25), "10"), (Oversize(0.000001), "9.750001"))
+  (oversize, size) = each((Allowance(0.25), "10"), (Allowance(0.000001), "9.750001"))
   expect entries(bracket, plate, oversize)
     == entries(bracket, plate).map(text => text.replace("drill 9.75 ", "drill {size} "))
 }

@@ -4,23 +4,19 @@ import big { Integer }
 import parallel
 import ./exact { distance_squared, square, squared_distance }
 import ./hole_map { is_within, left_to_right }
-import ./measures { Diameter, Hole, Length, Point, has_distinct_centers, units_per_radius }
+import ./measures { Allowance, Diameter, Hole, Point, has_distinct_centers, units_per_radius }
 import ./pattern { Pattern }
 import ./placement { Placement, Side }
-import ./plate { Landing, Plate, Tolerance, are_compatible, is_match, judged_alike, meets }
-import ./wall { Wall }
+import ./plate { Landing, Plate, are_compatible, is_match, judged_alike, meets }
 
 part proofs/search
-
-// How much larger in diameter a new hole is drilled than the bracket's.
-pub type Oversize = Length where it >= 0, "can't be negative"
 
 pub data Job {
   bracket: Pattern,
   plate: Plate,
-  tolerance: Tolerance,
-  wall: Wall = 0,
-  oversize: Oversize = 0,
+  tolerance: Allowance,     // How much two diameters may differ and still be compatible.
+  wall: Allowance = 0,      // The least metal to leave around a new hole.
+  oversize: Allowance = 0,  // How much wider a new hole is drilled than the bracket's.
 }
 
 // A usable placement, and how many holes line up. There can be millions, so the landings aren't

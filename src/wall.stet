@@ -1,12 +1,9 @@
 // A hole to drill, and the metal that has to be left around it.
 import big { Integer }
 import ./exact { Position, Spot, floor, is_floor, square }
-import ./measures { Circle, Diameter, Length, Point, units_per_radius }
+import ./measures { Allowance, Circle, Diameter, Length, Point, units_per_radius }
 
 part proofs/wall
-
-// The least metal to leave around a new hole.
-pub type Wall = Length where it >= 0, "can't be negative"
 
 // A hole to drill as the claims see it. Its diameter and its wall are in millionths.
 pub spec data Drilling { at: Position, diameter: Int, wall: Int }
@@ -37,7 +34,7 @@ pub spec fn Drilling.is_inside(self, circle: Circle) -> Bool {
 pub type NewHole {
   pub readonly spot: Spot,
   pub readonly diameter: Diameter,
-  pub readonly wall: Wall,
+  pub readonly wall: Allowance,
   pub readonly x: i128,
   pub readonly y: i128,
 }
@@ -48,7 +45,7 @@ pub spec fn NewHole.drilling(self) -> Drilling {
   Drilling { at: @spot.position(), diameter: @diameter.units, wall: @wall.units }
 }
 
-pub fn NewHole.new(take spot: Spot, diameter: Diameter, wall: Wall) -> NewHole {
+pub fn NewHole.new(take spot: Spot, diameter: Diameter, wall: Allowance) -> NewHole {
   claim result.drilling()
     == Drilling { at: (old spot).position(), diameter: diameter.units, wall: wall.units }
 

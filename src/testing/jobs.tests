@@ -1,15 +1,15 @@
+import ../measures { Allowance }
 import ../pattern { Pattern }
-import ../plate { Plate, Tolerance }
-import ../search { Job, Oversize }
-import ../wall { Wall }
+import ../plate { Plate }
+import ../search { Job }
 
 // Makes a job from the text of its two files.
 pub fn job_from_text(
   bracket: Str,
   plate: Str,
-  tolerance: Tolerance = 0,
-  wall: Wall = 0,
-  oversize: Oversize = 0,
+  tolerance: Allowance = 0,
+  wall: Allowance = 0,
+  oversize: Allowance = 0,
 ) -> Job {
   Job {
     bracket: Pattern.parse(bracket),
