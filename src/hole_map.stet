@@ -16,7 +16,8 @@ spec fn Axis.orders(self, holes: [Hole]) -> Bool {
   }
 }
 
-pub spec fn is_within(center: Point, x: Int, y: Int, distance: Int) -> Bool {
+// The center is within this distance of (x, y) along both axes.
+pub spec fn is_in_square(center: Point, x: Int, y: Int, distance: Int) -> Bool {
   x - distance <= center.x <= x + distance and y - distance <= center.y <= y + distance
 }
 
@@ -73,7 +74,7 @@ inline fn strip(holes: [Hole], axis: Axis, middle: i128, distance: i128, short: 
 pub fn HoleMap.near(self, x: i128, y: i128, distance: i128) -> [Hole] {
   require distance >= 0
   claim every hole in @holes {
-    if is_within(hole.center, x, y, distance) { result.has(hole) }
+    if is_in_square(hole.center, x, y, distance) { result.has(hole) }
   }
 
   claim every hole in result { @holes.has(hole) }

@@ -9,9 +9,9 @@ import ./wall { Drilling, NewHole }
 part proofs/limits
 
 // A placement that fails in several ways is counted under the first.
-pub type Reason = outline | no_drill | thin_wall
+pub type Reason = outline | no_drill | wall_to_hole
 
-pub data LeftOut { outline: Size = 0, no_drill: Size = 0, thin_wall: Size = 0 }
+pub data LeftOut { outline: Size = 0, no_drill: Size = 0, wall_to_hole: Size = 0 }
 
 pub data Listing { fits: List<Fit>, left_out: LeftOut }
 
@@ -42,7 +42,7 @@ pub spec fn avoids_areas(job: Job, placement: Placement) -> Bool {
   }
 }
 
-pub spec fn keeps_walls(job: Job, placement: Placement) -> Bool {
+pub spec fn keeps_walls_to_holes(job: Job, placement: Placement) -> Bool {
   opaque
   every hole in job.bracket.holes {
     job.lines_up(placement, hole)
@@ -51,7 +51,9 @@ pub spec fn keeps_walls(job: Job, placement: Placement) -> Bool {
 }
 
 pub spec fn is_within_limits(job: Job, placement: Placement) -> Bool {
-  stays_on_plate(job, placement) and avoids_areas(job, placement) and keeps_walls(job, placement)
+  stays_on_plate(job, placement)
+    and avoids_areas(job, placement)
+    and keeps_walls_to_holes(job, placement)
 }
 
 // The listing keeps the fits that are within the limits, in order, and counts each of the others
@@ -62,12 +64,12 @@ pub spec fn Listing.divides(self, job: Job, fits: [Fit]) -> Bool {
     and @left_out.no_drill == fits.count(
       fit => stays_on_plate(job, fit.placement) and not avoids_areas(job, fit.placement)
     )
-    and @left_out.thin_wall == fits.count(
+    and @left_out.wall_to_hole == fits.count(
       fit => stays_on_plate(job, fit.placement)
         and avoids_areas(job, fit.placement)
-        and not keeps_walls(job, fit.placement)
+        and not keeps_walls_to_holes(job, fit.placement)
     )
-    and @fits.size + @left_out.outline + @left_out.no_drill + @left_out.thin_wall == fits.size
+    and @fits.size + @left_out.outline + @left_out.no_drill + @left_out.wall_to_hole == fits.size
 }
 
 fn new_holes(job: Job, placement: Placement) -> List<NewHole> {
@@ -109,7 +111,7 @@ fn reason_to_leave_out(job: Job, placement: Placement) -> Reason? {
   }
 
   // The search has already left out the holes that would touch one of the plate's.
-  if job.wall > 0 and not holes.all(hole => job.plate.has_walls_for(hole)) { return :thin_wall }
+  if job.wall > 0 and not holes.all(hole => job.plate.has_walls_for(hole)) { return :wall_to_hole }
   none
 }
 
@@ -124,7 +126,7 @@ fn sift(job: Job, take fits: List<Fit>) -> Listing {
       none => kept.push(fit)
       some(:outline) => left_out.outline += 1
       some(:no_drill) => left_out.no_drill += 1
-      some(:thin_wall) => left_out.thin_wall += 1
+      some(:wall_to_hole) => left_out.wall_to_hole += 1
     }
   }
 
@@ -171,7 +173,7 @@ pub fn listing(job: Job) -> Listing {
     prove every fit in fits {
       stays_on_plate(job, fit.placement)
         and avoids_areas(job, fit.placement)
-        and keeps_walls(job, fit.placement)
+        and keeps_walls_to_holes(job, fit.placement)
     } by {
       no_wall_needs_no_check(job, fit.placement)
     }

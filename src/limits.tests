@@ -4,7 +4,7 @@ import ./testing/jobs { job_from_text }
 // Returns how many placements are listed, and then how many are left out for each reason.
 fn tally(moved: Str, plate: Str, wall: Allowance = 0, oversize: Allowance = 0) -> List<Int> {
   Listing { fits, left_out } = listing(job_from_text(moved, plate, wall: wall, oversize: oversize))
-  [fits.size, left_out.outline, left_out.no_drill, left_out.thin_wall]
+  [fits.size, left_out.outline, left_out.no_drill, left_out.wall_to_hole]
 }
 
 // On these two holes, the bracket's third is drilled at (10, 20) or at (10, -20).

@@ -18,11 +18,11 @@ pub spec fn is_match(at: Position, diameter: Diameter, tolerance: Allowance, oth
 }
 
 // Two holes meet if twice the distance between their centers is at most the sum of their diameters.
-// Both sides are squared, and counted in millionths, as the diameter is.
-pub spec fn meets(at: Position, diameter: Int, other: Hole) -> Bool {
+// Both sides are squared, and counted in a Length's units, which are millionths.
+pub spec fn meets(at: Position, diameter_units: Int, other: Hole) -> Bool {
   (dx, dy) = (at.x - other.center.x * at.over, at.y - other.center.y * at.over)
   square(2_000_000 * dx) + square(2_000_000 * dy)
-    <= square((diameter + other.diameter.units) * at.over)
+    <= square((diameter_units + other.diameter.units) * at.over)
 }
 
 pub type Plate {

@@ -129,7 +129,7 @@ pub fn heading(found: Int, shown: Int) -> Text {
 // Says why placements were left out, or nothing if none was.
 pub fn left_out_line(counts: LeftOut) -> Text {
   claim result.bytes
-    == if counts.outline + counts.no_drill + counts.thin_wall == 0 {
+    == if counts.outline + counts.no_drill + counts.wall_to_hole == 0 {
       []
     } else {
       "Left out: ".bytes
@@ -137,14 +137,14 @@ pub fn left_out_line(counts: LeftOut) -> Text {
         + " by the outline, ".bytes
         + decimal_with_commas(counts.no_drill)
         + " by no-drill areas, ".bytes
-        + decimal_with_commas(counts.thin_wall)
+        + decimal_with_commas(counts.wall_to_hole)
         + " by walls to holes.\n".bytes
     }
 
   if counts == LeftOut {} { return "" }
   "Left out: {counts.outline.with_commas()} by the outline, "
     + "{counts.no_drill.with_commas()} by no-drill areas, "
-    + "{counts.thin_wall.with_commas()} by walls to holes.\n"
+    + "{counts.wall_to_hole.with_commas()} by walls to holes.\n"
 }
 
 pub fn entry(number: Int, fit: Fit, job: Job) -> Text {

@@ -13,7 +13,7 @@ expect heading(1200, 3) == "The best 3 of 1,200 placements.\n"
 
 expect left_out_line(LeftOut {}) == ""
 
-expect left_out_line(LeftOut { outline: 1360, thin_wall: 12 })
+expect left_out_line(LeftOut { outline: 1360, wall_to_hole: 12 })
   == "Left out: 1,360 by the outline, 0 by no-drill areas, 12 by walls to holes.\n"
 
 test "a position between whole numbers is given exactly, and as a decimal" {

@@ -3,7 +3,7 @@
 import big { Integer }
 import parallel
 import ./exact { distance_squared, square, squared_distance }
-import ./hole_map { is_within, left_to_right }
+import ./hole_map { is_in_square, left_to_right }
 import ./measures { Allowance, Diameter, Hole, Point, has_distinct_centers, units_per_radius }
 import ./pattern { Pattern }
 import ./placement { Placement, Side }

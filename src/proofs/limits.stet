@@ -3,7 +3,7 @@ part of limits
 // With no wall, keeping clear of the plate's holes is the search's own rule.
 proof fn no_wall_needs_no_check(job: Job, placement: Placement) {
   require job.is_usable(placement)
-  claim if job.wall == 0 { keeps_walls(job, placement) }
+  claim if job.wall == 0 { keeps_walls_to_holes(job, placement) }
 
   prove every hole in job.bracket.holes {
     if job.wall == 0 and job.is_clear(placement, hole) {
@@ -37,7 +37,7 @@ proof fn limits_judge_alike(job: Job, one: Placement, other: Placement) {
   require one.is_same_as(other)
   claim stays_on_plate(job, one) == stays_on_plate(job, other)
   claim avoids_areas(job, one) == avoids_areas(job, other)
-  claim keeps_walls(job, one) == keeps_walls(job, other)
+  claim keeps_walls_to_holes(job, one) == keeps_walls_to_holes(job, other)
 
   prove every hole in job.bracket.holes {
     (a, b) = (drilling(job, one, hole), drilling(job, other, hole))

@@ -39,14 +39,14 @@ proof fn a_shared_center(at: Position, x: Int, y: Int, diameter: Diameter, other
 }
 
 // What a hole finds doesn't depend on how its position's fractions are written.
-pub proof fn judged_alike(a: Position, b: Position, diameter: Int, other: Hole) {
+pub proof fn judged_alike(a: Position, b: Position, diameter_units: Int, other: Hole) {
   require a.over > 0, b.over > 0, a.is_same_as(b)
   claim a.is_on(other.center) == b.is_on(other.center)
-  claim meets(a, diameter, other) == meets(b, diameter, other)
+  claim meets(a, diameter_units, other) == meets(b, diameter_units, other)
 
   (a_x, a_y) = (a.x - other.center.x * a.over, a.y - other.center.y * a.over)
   (b_x, b_y) = (b.x - other.center.x * b.over, b.y - other.center.y * b.over)
-  diameters = diameter + other.diameter.units
+  diameters = diameter_units + other.diameter.units
   squares_alike(2_000_000 * a_x, a.over, 2_000_000 * b_x, b.over)
   squares_alike(2_000_000 * a_y, a.over, 2_000_000 * b_y, b.over)
   squares_alike(diameters * a.over, a.over, diameters * b.over, b.over)

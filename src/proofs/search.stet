@@ -219,7 +219,7 @@ proof fn Job.starts_on_one_hole(self, wanted: Placement) {
 proof fn Job.goes_on_to_one_hole(self, index: Index, wanted: Placement, p: Hole, nearby: [Hole]) {
   require index.covers(@bracket.holes), @starts_on(wanted, p), has_distinct_centers(nearby)
   require every q in @plate.map.holes {
-    if is_within(q.center, p.center.x, p.center.y, index.span) { nearby.has(q) }
+    if is_in_square(q.center, p.center.x, p.center.y, index.span) { nearby.has(q) }
   }
 
   claim nearby.count(q => @goes_on_to(wanted, q)) == 1
