@@ -1,7 +1,7 @@
 // Plane geometry with no rounding. Products of coordinates outgrow 128 bits, so these are big
 // integers.
 import big { Integer }
-import ./measures { Point }
+import ./measures { Point, units_per_radius }
 
 pub data Vector { x: Integer, y: Integer }
 
@@ -11,6 +11,12 @@ pub fn Vector.to(point: Point) -> Vector {
   claim result.is_at(point.x, point.y)
 
   Vector { x: Integer.from_int(point.x), y: Integer.from_int(point.y) }
+}
+
+pub fn Vector.between(from: Point, to: Point) -> Vector {
+  claim result.is_at(to.x - from.x, to.y - from.y)
+
+  Vector { x: Integer.from_i128(i128(to.x) - from.x), y: Integer.from_i128(i128(to.y) - from.y) }
 }
 
 pub fn Vector.add(self, other: Vector) -> Vector {
@@ -43,18 +49,12 @@ pub spec fn square(n: Int) -> Int {
   n * n
 }
 
-pub fn Vector.is_no_longer_than(self, length: Integer) -> Bool {
-  claim result == (square(@x.value()) + square(@y.value()) <= square(length.value()))
-
-  @dot(self).compare(length.mul(length)) <= 0
-}
-
 pub spec fn distance_squared(a: Point, b: Point) -> Int { square(a.x - b.x) + square(a.y - b.y) }
 
 pub fn squared_distance(a: Point, b: Point) -> Integer {
   claim result.value() == distance_squared(a, b)
 
-  step = Vector.to(b).sub(Vector.to(a))
+  step = Vector.between(a, b)
   step.dot(step)
 }
 
@@ -65,6 +65,13 @@ pub fn Spot.at(point: Point) -> Spot {
   claim result.position() == Position { x: point.x, y: point.y, over: 1 }
 
   Spot { numerator: Vector.to(point), denominator: Integer.from_int(1) }
+}
+
+// Returns the step from one point to the other.
+pub fn Spot.between(from: Point, to: Point) -> Spot {
+  claim result.position() == Position { x: to.x - from.x, y: to.y - from.y, over: 1 }
+
+  Spot { numerator: Vector.between(from, to), denominator: Integer.from_int(1) }
 }
 
 // A spot as the claims see it: the point (x / over, y / over).
@@ -103,6 +110,27 @@ pub fn Spot.offset_from(self, point: Point) -> Spot {
     numerator: @numerator.sub(Vector.to(point).scaled(@denominator)),
     denominator: @denominator,
   }
+}
+
+// This is above 0 if the offset is longer than the radius of a circle that's this many millionths
+// wide, and 0 if it's as long.
+pub spec fn excess(offset: Position, width: Int) -> Int {
+  opaque
+  square(2_000_000 * offset.x) + square(2_000_000 * offset.y) - square(width * offset.over)
+}
+
+// Compares the offset's length with the radius of a circle that's this many millionths wide. Every
+// exact test of a distance against a diameter comes down to this one.
+pub fn compare_with_radius(offset: Spot, width: i128) -> Int {
+  claim (result > 0) == (excess(offset.position(), width) > 0)
+  claim (result < 0) == (excess(offset.position(), width) < 0)
+
+  // Both are multiplied by the denominator and by units_per_radius, and then squared.
+  length_squared =
+    offset.numerator.dot(offset.numerator).mul_int(units_per_radius * units_per_radius)
+  radius = Integer.from_i128(width).mul(offset.denominator)
+  prove excess(offset.position(), width) == length_squared.value() - square(radius.value())
+  length_squared.compare(radius.mul(radius))
 }
 
 pub spec fn is_floor(whole: Int, numerator: Int, over: Int) -> Bool {

@@ -82,7 +82,7 @@ pub fn Placement.joining(side: Side, a: Point, b: Point, p: Point, q: Point) -> 
   // cosine and the sine of the angle between them. No square root is needed.
   start = side.apply(a)
   from = side.apply(b).sub(start)
-  onto = Vector.to(q).sub(Vector.to(p))
+  onto = Vector.between(p, q)
   turn = Vector { x: from.dot(onto), y: from.cross(onto) }
   denominator = from.dot(from)
   shift = Vector.to(p).scaled(denominator).sub(turn.times(start))

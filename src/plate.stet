@@ -1,6 +1,5 @@
 // What one of the bracket's holes finds when it lands on the plate.
-import big { Integer }
-import ./exact { Position, Spot, Vector, floor, is_floor, square }
+import ./exact { Position, Spot, compare_with_radius, floor, is_floor, square }
 import ./hole_map { HoleMap }
 import ./measures { Allowance, Diameter, Hole, Length, has_distinct_centers, units_per_radius }
 import ./pattern { Pattern }
@@ -87,11 +86,8 @@ pub fn are_compatible(a: Diameter, b: Diameter, tolerance: Allowance) -> Bool {
 fn would_meet(spot: Spot, diameter: Diameter, other: Hole) -> Bool {
   claim result == meets(spot.position(), diameter.units, other)
 
-  // The gap and the radii are both multiplied by the denominator and by units_per_radius.
-  gap = spot.numerator.sub(Vector.to(other.center).scaled(spot.denominator))
-    .scaled(Integer.from_int(units_per_radius))
-  radii = Integer.from_int(diameter.units).add_int(other.diameter.units).mul(spot.denominator)
-  gap.is_no_longer_than(radii)
+  width = i128(diameter.units) + other.diameter.units
+  compare_with_radius(spot.offset_from(other.center), width) <= 0
 }
 
 // Returns a whole number that's more than the two radii together. Holes can't meet if their

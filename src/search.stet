@@ -2,7 +2,7 @@
 // of the bracket's holes on every pair of the plate's that's the same distance apart.
 import big { Integer }
 import parallel
-import ./exact { distance_squared, square, squared_distance }
+import ./exact { Spot, compare_with_radius, distance_squared, square, squared_distance }
 import ./hole_map { is_in_square, left_to_right }
 import ./measures { Allowance, Diameter, Hole, Point, has_distinct_centers, units_per_radius }
 import ./pattern { Pattern }
@@ -155,8 +155,7 @@ fn has_metal_between(a: Point, b: Point, diameters: i128) -> Bool {
   proof far_holes_are_apart(a, b, diameters)
   if grid_distance(a, b) * units_per_radius > 2 * diameters { return true }
 
-  width = Integer.from_i128(diameters)
-  squared_distance(a, b).mul_int(units_per_radius * units_per_radius).compare(width.mul(width)) > 0
+  compare_with_radius(Spot.between(a, b), diameters) > 0
 }
 
 // A placement keeps distances, so this is the same wherever the bracket is laid.

@@ -99,7 +99,7 @@ pub fn Segment.bounds(self) -> Bounds {
   }
 }
 
-fn Segment.step(self) -> Vector { Vector.to(@to).sub(Vector.to(@from)) }
+fn Segment.step(self) -> Vector { Vector.between(@from, @to) }
 
 // Returns 1 if the spot is to the left of the segment's line, -1 if it's to the right, and 0 on it.
 fn Segment.side_of(self, spot: Spot) -> Int {

@@ -1,7 +1,6 @@
 // The shape of an outline or of a no-drill area, and where a hole lies against it.
-import big { Integer }
-import ./exact { Vector }
-import ./measures { Circle, Point, units_per_radius }
+import ./exact { Spot, compare_with_radius }
+import ./measures { Circle, Point }
 import ./polygon { Polygon }
 import ./wall { Drilling, NewHole }
 
@@ -28,10 +27,8 @@ pub spec fn Shape.has_outside(self, drilling: Drilling) -> Bool {
 // Returns true if the point is inside the shape, or on its edge.
 pub fn Shape.covers(self, point: Point) -> Bool {
   match self {
-    :circle(circle) => Vector.to(point)
-      .sub(Vector.to(circle.center))
-      .scaled(Integer.from_int(units_per_radius))
-      .is_no_longer_than(Integer.from_int(circle.diameter.units))
+    :circle(circle) =>
+      compare_with_radius(Spot.between(circle.center, point), circle.diameter.units) <= 0
     :polygon(polygon) => polygon.covers(point)
   }
 }

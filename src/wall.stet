@@ -1,19 +1,11 @@
 // A hole to drill, and the metal that has to be left around it.
-import big { Integer }
-import ./exact { Position, Spot, floor, is_floor, square }
+import ./exact { Position, Spot, compare_with_radius, excess, floor, is_floor, square }
 import ./measures { Allowance, Circle, Diameter, Length, Point, units_per_radius }
 
 part proofs/wall
 
 // A hole to drill as the claims see it. Its diameter and its wall are in millionths.
 pub spec data Drilling { at: Position, diameter: Int, wall: Int }
-
-// This is above 0 if the offset is longer than the radius of a circle that's this many millionths
-// wide, and 0 if it's as long.
-pub spec fn excess(offset: Position, width: Int) -> Int {
-  opaque
-  square(2_000_000 * offset.x) + square(2_000_000 * offset.y) - square(width * offset.over)
-}
 
 // The hole doesn't touch a circle at this offset, and the gap between them is at least the wall.
 pub spec fn Drilling.clears(self, offset: Position, diameter: Int) -> Bool {
@@ -61,18 +53,6 @@ fn NewHole.width(self) -> i128 { i128(@diameter.units) + 2 * i128(@wall.units) }
 // diameter is clear if its center is farther than that from x or from y.
 pub fn NewHole.reach(self, diameter: Length) -> i128 {
   (@width() + diameter.units) / units_per_radius + 1
-}
-
-// Compares the offset's length with the radius of a circle that's this many millionths wide.
-fn compare_with_radius(offset: Spot, width: i128) -> Int {
-  claim (result > 0) == (excess(offset.position(), width) > 0)
-  claim (result < 0) == (excess(offset.position(), width) < 0)
-
-  length = offset.numerator.scaled(Integer.from_int(units_per_radius))
-  radius = Integer.from_i128(width).mul(offset.denominator)
-  prove excess(offset.position(), width)
-    == square(length.x.value()) + square(length.y.value()) - square(radius.value())
-  length.dot(length).compare(radius.mul(radius))
 }
 
 // Returns true if there's enough metal between the hole and a circle at this offset from it. A gap
