@@ -132,16 +132,3 @@ pub fn compare_with_radius(offset: Spot, width: i128) -> Int {
   prove excess(offset.position(), width) == length_squared.value() - square(radius.value())
   length_squared.compare(radius.mul(radius))
 }
-
-pub spec fn is_floor(whole: Int, numerator: Int, over: Int) -> Bool {
-  whole * over <= numerator < (whole + 1) * over
-}
-
-// Rounds a coordinate down. An i128 holds any position that a placement can reach from 64 bits.
-pub fn floor(numerator: Integer, denominator: Integer) -> i128 {
-  require denominator.sign() > 0
-  claim is_floor(result, numerator.value(), denominator.value())
-
-  division = numerator.div_rem_floor(denominator) else panic("the denominator is positive")
-  division.quotient.to_i128() else panic("a placed point is within 2^66 of the origin")
-}

@@ -1,5 +1,5 @@
 // Finds the holes that are near a point, without looking at all of them.
-import ./measures { Hole, Point, has_distinct_centers }
+import ./measures { Hole, has_distinct_centers, is_in_square }
 
 type Axis = x | y
 
@@ -14,11 +14,6 @@ spec fn Axis.orders(self, holes: [Hole]) -> Bool {
   every j in 0..holes.size {
     every i in 0..j { @of(holes[i]) <= @of(holes[j]) }
   }
-}
-
-// The center is within this distance of (x, y) along both axes.
-pub spec fn is_in_square(center: Point, x: Int, y: Int, distance: Int) -> Bool {
-  x - distance <= center.x <= x + distance and y - distance <= center.y <= y + distance
 }
 
 // Bisection narrows the holes down along one axis, which is no help on a plate that's long the

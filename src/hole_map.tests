@@ -1,3 +1,5 @@
+import ./measures { Point }
+
 fn strip_of(wide: Int, long: Int) -> List<Hole> {
   List.filled_by(wide * long, at => Hole {
     center: Point { x: at % wide, y: at / wide },

@@ -2,6 +2,7 @@
 import parallel
 import ./measures { Hole }
 import ./placement { Placement }
+import ./rounded_spot { RoundedSpot }
 import ./search { Fit, Job, are_apart, times_listed }
 import ./shapes { Shape }
 import ./wall { Drilling, NewHole }
@@ -87,7 +88,8 @@ fn new_holes(job: Job, placement: Placement) -> List<NewHole> {
   var holes = List<NewHole>()
   for hole in job.bracket.holes {
     if job.landing(placement, hole) is :lines_up(_) { continue }
-    holes.push(NewHole(placement.place(hole.center), job.drill_size(hole), job.wall))
+    center = RoundedSpot(placement.place(hole.center))
+    holes.push(NewHole { center, diameter: job.drill_size(hole), wall: job.wall })
   }
 
   holes

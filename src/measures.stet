@@ -1,6 +1,11 @@
 // Points, lengths and circles, which the rest of the program is written in.
 pub data Point { x: Int, y: Int }
 
+// The point is within this distance of (x, y) along both axes.
+pub spec fn is_in_square(point: Point, x: Int, y: Int, distance: Int) -> Bool {
+  x - distance <= point.x <= x + distance and y - distance <= point.y <= y + distance
+}
+
 // Six places are enough to write a 64th of an inch exactly.
 pub type Length = Decimal(6)
 pub type Diameter = Length where it > 0

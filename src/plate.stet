@@ -1,8 +1,11 @@
 // What one of the bracket's holes finds when it lands on the plate.
-import ./exact { Position, Spot, compare_with_radius, floor, is_floor, square }
+import ./exact { Position, Spot, compare_with_radius, square }
 import ./hole_map { HoleMap }
-import ./measures { Allowance, Diameter, Hole, Length, has_distinct_centers, units_per_radius }
+import ./measures {
+  Allowance, Diameter, Hole, Length, has_distinct_centers, is_in_square, units_per_radius,
+}
 import ./pattern { Pattern }
+import ./rounded_spot { RoundedSpot, reach }
 import ./shapes { Shape }
 import ./wall { NewHole }
 
@@ -90,22 +93,15 @@ fn would_meet(spot: Spot, diameter: Diameter, other: Hole) -> Bool {
   compare_with_radius(spot.offset_from(other.center), width) <= 0
 }
 
-// Returns a whole number that's more than the two radii together. Holes can't meet if their
-// centers, rounded down, are farther apart than this along either axis.
-fn reach(a: Length, b: Length) -> i128 { (i128(a.units) + b.units) / units_per_radius + 1 }
-
-// Judges a landing against just these holes. x and y are the spot's coordinates, rounded down.
+// Judges a landing against just these holes.
 fn Group.landing(
   self,
-  spot: Spot,
-  x: i128,
-  y: i128,
+  spot: RoundedSpot,
   diameter: Diameter,
   tolerance: Allowance,
   drill: Diameter,
 ) -> Landing {
   spec at = spot.position()
-  proved require is_floor(x, at.x, at.over) and is_floor(y, at.y, at.over)
   claim (result is :lines_up(_))
     == any hole in @map.holes { is_match(at, diameter, tolerance, hole) }
   claim if result is :lines_up(hole) {
@@ -114,38 +110,39 @@ fn Group.landing(
 
   claim (result is :needs_drilling) == every hole in @map.holes { not meets(at, drill.units, hole) }
 
-  longest_reach = reach(drill, @widest)
+  longest_reach = reach(i128(drill.units) + @widest.units)
   var meets_a_hole = false
-  nearby = @map.near(x, y, longest_reach)
+  nearby = @map.near(spot.x, spot.y, longest_reach)
   prove every hole in @map.holes {
     if meets(at, drill.units, hole) {
-      nearby.has(hole) and y - longest_reach <= hole.center.y <= y + longest_reach
+      nearby.has(hole) and is_in_square(hole.center, spot.x, spot.y, longest_reach)
     }
   } by {
-    far_holes_are_clear(at, x, y, drill, hole, longest_reach)
+    far_holes_are_clear(spot, drill, hole, longest_reach)
   }
 
   prove every hole in @map.holes {
     if at.is_on(hole.center) {
-      hole.center.x == x and hole.center.y == y and meets(at, drill.units, hole)
+      hole.center.x == spot.x and hole.center.y == spot.y and meets(at, drill.units, hole)
     }
   } by {
-    a_shared_center(at, x, y, drill, hole)
+    a_shared_center(spot, drill, hole)
   }
 
   for index, hole in nearby {
     invariant every seen in nearby[..index] { not is_match(at, diameter, tolerance, seen) }
     invariant meets_a_hole == any seen in nearby[..index] { meets(at, drill.units, seen) }
 
+    // The lookup may return a whole column or row, and most of that is too far to need fractions.
     center = hole.center
-    if center.y + longest_reach < y or center.y - longest_reach > y { continue }
+    if not spot.is_near(center, longest_reach) { continue }
 
     // A match needs no drilling, so it wins even if another hole overlaps it.
-    if center.x == x and center.y == y and spot.is_at(center) {
+    if center.x == spot.x and center.y == spot.y and spot.exact.is_at(center) {
       if are_compatible(diameter, hole.diameter, tolerance) { return :lines_up(hole) }
     }
 
-    meets_a_hole = meets_a_hole or would_meet(spot, drill, hole)
+    meets_a_hole = meets_a_hole or would_meet(spot.exact, drill, hole)
   }
 
   if meets_a_hole { :breaks_in } else { :needs_drilling }
@@ -154,7 +151,7 @@ fn Group.landing(
 // A hole lines up by its own diameter. If it doesn't, it's the drill that has to be clear.
 pub fn Plate.landing(
   self,
-  spot: Spot,
+  spot: RoundedSpot,
   diameter: Diameter,
   tolerance: Allowance,
   drill: Diameter,
@@ -168,11 +165,9 @@ pub fn Plate.landing(
 
   claim (result is :needs_drilling) == every hole in @map.holes { not meets(at, drill.units, hole) }
 
-  x = floor(spot.numerator.x, spot.denominator)
-  y = floor(spot.numerator.y, spot.denominator)
   var meets_a_hole = false
   for group in @groups {
-    match group.landing(spot, x, y, diameter, tolerance, drill) {
+    match group.landing(spot, diameter, tolerance, drill) {
       :lines_up(hole) => return :lines_up(hole)
       :breaks_in => meets_a_hole = true
       :needs_drilling => {}
@@ -185,8 +180,8 @@ pub fn Plate.landing(
 fn Group.has_walls_for(self, new_hole: NewHole) -> Bool {
   claim result == every hole in @map.holes { new_hole.drilling().is_outside(hole) }
 
-  longest_reach = new_hole.reach(@widest)
-  nearby = @map.near(new_hole.x, new_hole.y, longest_reach)
+  longest_reach = new_hole.reach_to(@widest)
+  nearby = @map.near(new_hole.center.x, new_hole.center.y, longest_reach)
   prove every hole in @map.holes { nearby.has(hole) or new_hole.drilling().is_outside(hole) } by {
     new_hole.far_circles_are_clear(hole, longest_reach)
   }

@@ -14,7 +14,8 @@ fn land(
 ) -> Landing {
   spot = Spot { numerator: Vector.to(Point { x, y }), denominator: Integer.from_int(denominator) }
 
-  Plate.new(Pattern.parse(plate)).landing(spot, diameter, tolerance, diameter + oversize)
+  Plate.new(Pattern.parse(plate))
+    .landing(RoundedSpot(spot), diameter, tolerance, diameter + oversize)
 }
 
 test "a hole lines up with one that has its center and its size" {

@@ -1,7 +1,8 @@
 // A polygon whose sides neither cross nor touch, and what's inside it.
-import ./exact { Position, Spot, is_floor }
+import ./exact { Position }
 import ./measures { Point }
 import ./pattern { Problem }
+import ./rounded_spot { RoundedSpot }
 import ./segment { Bounds, Segment }
 import ./wall { Drilling, NewHole }
 
@@ -62,32 +63,29 @@ pub fn Polygon.new(corners: [Point]) -> Polygon {
   Polygon { sides, bounds: Bounds.around(corners) }
 }
 
-// x and y are the spot's coordinates, rounded down.
-fn Polygon.encloses(self, spot: Spot, x: i128, y: i128) -> Bool {
-  spec at = spot.position()
-  proved require is_floor(x, at.x, at.over) and is_floor(y, at.y, at.over)
-  claim result == @is_around(at)
+fn Polygon.encloses(self, spot: RoundedSpot) -> Bool {
+  claim result == @is_around(spot.position())
 
-  @sides.count(side => side.crosses_ray(spot, x, y)) % 2 == 1
+  @sides.count(side => side.crosses_ray(spot)) % 2 == 1
 }
 
 // Returns true if the point is inside the polygon, or on a side.
 pub fn Polygon.covers(self, point: Point) -> Bool {
-  @encloses(Spot.at(point), point.x, point.y) or @sides.any(side => side.has(point))
+  @encloses(RoundedSpot.at(point)) or @sides.any(side => side.has(point))
 }
 
 // Returns true if the hole and its wall are wholly inside the polygon.
 pub fn Polygon.surrounds(self, hole: NewHole) -> Bool {
-  claim result == (@is_around(hole.spot.position()) and @is_spared_by(hole.drilling()))
+  claim result == (@is_around(hole.center.position()) and @is_spared_by(hole.drilling()))
 
-  @encloses(hole.spot, hole.x, hole.y) and @sides.all(side => side.is_clear_of(hole))
+  @encloses(hole.center) and @sides.all(side => side.is_clear_of(hole))
 }
 
 // Returns true if the hole and its wall are wholly outside the polygon.
 pub fn Polygon.is_clear_of(self, hole: NewHole) -> Bool {
-  claim result == (not @is_around(hole.spot.position()) and @is_spared_by(hole.drilling()))
+  claim result == (not @is_around(hole.center.position()) and @is_spared_by(hole.drilling()))
 
-  proof @far_holes_are_clear(hole, hole.reach(0))
+  proof @far_holes_are_clear(hole, hole.reach_to(0))
   if @bounds.is_far_from(hole) { return true }
-  not @encloses(hole.spot, hole.x, hole.y) and @sides.all(side => side.is_clear_of(hole))
+  not @encloses(hole.center) and @sides.all(side => side.is_clear_of(hole))
 }

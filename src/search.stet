@@ -3,11 +3,14 @@
 import big { Integer }
 import parallel
 import ./exact { Spot, compare_with_radius, distance_squared, square, squared_distance }
-import ./hole_map { is_in_square, left_to_right }
-import ./measures { Allowance, Diameter, Hole, Point, has_distinct_centers, units_per_radius }
+import ./hole_map { left_to_right }
+import ./measures {
+  Allowance, Diameter, Hole, Point, has_distinct_centers, is_in_square, units_per_radius,
+}
 import ./pattern { Pattern }
 import ./placement { Placement, Side }
 import ./plate { Landing, Plate, are_compatible, is_match, judged_alike, meets }
+import ./rounded_spot { RoundedSpot }
 
 part proofs/search
 
@@ -113,7 +116,8 @@ pub fn Job.landing(self, placement: Placement, hole: Hole) -> Landing {
       and is_match(placement.image(hole.center), hole.diameter, @tolerance, other)
   }
 
-  @plate.landing(placement.place(hole.center), hole.diameter, @tolerance, @drill_size(hole))
+  spot = RoundedSpot(placement.place(hole.center))
+  @plate.landing(spot, hole.diameter, @tolerance, @drill_size(hole))
 }
 
 // The positions of two of the bracket's holes in its list.

@@ -1,6 +1,7 @@
 // One straight side of a polygon.
-import ./exact { Position, Spot, Vector, is_floor, square }
+import ./exact { Position, Spot, Vector, square }
 import ./measures { Point }
+import ./rounded_spot { RoundedSpot, is_floor }
 import ./wall { Drilling, NewHole, exceed_alike, is_no_longer, offsets_alike }
 
 part proofs/segment
@@ -43,11 +44,11 @@ pub spec fn Bounds.is_beyond(self, x: Int, y: Int, far: Int) -> Bool {
 
 // Returns true if the hole is so far away that it's clear of everything in the rectangle.
 pub fn Bounds.is_far_from(self, hole: NewHole) -> Bool {
-  reach = hole.reach(0)
-  @right + reach < hole.x
-    or @left - reach > hole.x
-    or @top + reach < hole.y
-    or @bottom - reach > hole.y
+  reach = hole.reach_to(0)
+  @right + reach < hole.center.x
+    or @left - reach > hole.center.x
+    or @top + reach < hole.center.y
+    or @bottom - reach > hole.center.y
 }
 
 pub data Segment { from: Point, to: Point }
@@ -141,18 +142,17 @@ pub fn Segment.meets(self, other: Segment) -> Bool {
 pub fn Segment.has(self, point: Point) -> Bool { @meets(Segment { from: point, to: point }) }
 
 // Returns true if the segment crosses a ray that goes right from the spot. An end that's level with
-// the ray counts as below it. x and y are the spot's coordinates, rounded down.
-pub fn Segment.crosses_ray(self, spot: Spot, x: i128, y: i128) -> Bool {
-  spec at = spot.position()
-  proved require is_floor(x, at.x, at.over) and is_floor(y, at.y, at.over)
-  claim result == @passes_right_of(at)
+// the ray counts as below it.
+pub fn Segment.crosses_ray(self, spot: RoundedSpot) -> Bool {
+  claim result == @passes_right_of(spot.position())
 
-  proof @rounding_settles_the_ray(at, x, y)
+  (x, y) = (spot.x, spot.y)
+  proof @rounding_settles_the_ray(spot.position(), x, y)
   if (@from.y <= y) == (@to.y <= y) { return false }
   if @from.x > x and @to.x > x { return true }
   if @from.x <= x and @to.x <= x { return false }
   var side = @side_of_square(x, y, 1)
-  if side == 0 { side = @side_of(spot) }
+  if side == 0 { side = @side_of(spot.exact) }
   side == if @from.y < @to.y { 1 } else { -1 }
 }
 
@@ -181,9 +181,9 @@ pub fn Segment.is_clear_of(self, hole: NewHole) -> Bool {
   claim result == @is_spared_by(hole.drilling())
 
   proof @the_nearest_point_decides(hole.drilling())
-  proof @is_spared_beyond(@bounds(), hole, hole.reach(0))
-  proof @is_spared_beside_its_line(hole, hole.reach(0))
+  proof @is_spared_beyond(@bounds(), hole, hole.reach_to(0))
+  proof @is_spared_beside_its_line(hole, hole.reach_to(0))
   @bounds().is_far_from(hole)
-    or @side_of_square(hole.x, hole.y, hole.reach(0) + 1) != 0
-    or hole.clears(@offset_of(hole.spot), 0)
+    or @side_of_square(hole.center.x, hole.center.y, hole.reach_to(0) + 1) != 0
+    or hole.clears(@offset_of(hole.center.exact), 0)
 }

@@ -6,35 +6,28 @@ proof fn one_axis_is_enough(along: Int, across: Int, radii: Int) {
   claim square(2_000_000 * along) + square(2_000_000 * across) > square(radii)
 }
 
-proof fn far_holes_are_clear(
-  at: Position,
-  x: Int,
-  y: Int,
-  diameter: Diameter,
-  other: Hole,
-  far: Int,
-) {
-  require at.over > 0, is_floor(x, at.x, at.over), is_floor(y, at.y, at.over)
+proof fn far_holes_are_clear(spot: RoundedSpot, diameter: Diameter, other: Hole, far: Int) {
+  spec at = spot.position()
+
   require diameter.units + other.diameter.units < far * 2_000_000
-  claim if meets(at, diameter.units, other) {
-    x - far <= other.center.x <= x + far and y - far <= other.center.y <= y + far
-  }
+
+  claim if meets(at, diameter.units, other) { is_in_square(other.center, spot.x, spot.y, far) }
 
   diameters = diameter.units + other.diameter.units
   (dx, dy) = (at.x - other.center.x * at.over, at.y - other.center.y * at.over)
-  if other.center.x + far < x or other.center.x - far > x {
+  if other.center.x + far < spot.x or other.center.x - far > spot.x {
     one_axis_is_enough(dx, dy, diameters * at.over)
   }
 
-  if other.center.y + far < y or other.center.y - far > y {
+  if other.center.y + far < spot.y or other.center.y - far > spot.y {
     one_axis_is_enough(dy, dx, diameters * at.over)
   }
 }
 
-proof fn a_shared_center(at: Position, x: Int, y: Int, diameter: Diameter, other: Hole) {
-  require at.over > 0, is_floor(x, at.x, at.over), is_floor(y, at.y, at.over)
+proof fn a_shared_center(spot: RoundedSpot, diameter: Diameter, other: Hole) {
+  spec at = spot.position()
   claim if at.is_on(other.center) {
-    other.center.x == x and other.center.y == y and meets(at, diameter.units, other)
+    other.center.x == spot.x and other.center.y == spot.y and meets(at, diameter.units, other)
   }
 }
 

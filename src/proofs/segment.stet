@@ -105,20 +105,20 @@ proof fn beyond_rounding(numerator: Int, over: Int, rounded: Int, end: Int, far:
 }
 
 pub proof fn Segment.is_spared_beyond(self, bounds: Bounds, hole: NewHole, far: Int) {
-  spec is_far = bounds.is_beyond(hole.x, hole.y, far)
+  spec is_far = bounds.is_beyond(hole.center.x, hole.center.y, far)
 
   require bounds.holds(@from), bounds.holds(@to)
   require hole.diameter.units + 2 * hole.wall.units < 2_000_000 * far
 
   claim if is_far { @is_spared_by(hole.drilling()) }
 
-  at = hole.spot.position()
+  at = hole.center.position()
   (share, start) = (@nearest_share(at), at.offset_from(@from))
   if is_far {
-    beyond_rounding(at.x, at.over, hole.x, @from.x, far)
-    beyond_rounding(at.x, at.over, hole.x, @to.x, far)
-    beyond_rounding(at.y, at.over, hole.y, @from.y, far)
-    beyond_rounding(at.y, at.over, hole.y, @to.y, far)
+    beyond_rounding(at.x, at.over, hole.center.x, @from.x, far)
+    beyond_rounding(at.x, at.over, hole.center.x, @to.x, far)
+    beyond_rounding(at.y, at.over, hole.center.y, @from.y, far)
+    beyond_rounding(at.y, at.over, hole.center.y, @to.y, far)
     beyond_both_ends(start.x, @to.x - @from.x, at.over, share, far)
     beyond_both_ends(start.y, @to.y - @from.y, at.over, share, far)
     offset = @offset_at(share, at)
@@ -163,18 +163,18 @@ proof fn Segment.rounding_costs_a_unit(self, at: Position, x: Int, y: Int, margi
 }
 
 proof fn Segment.is_spared_beside_its_line(self, hole: NewHole, far: Int) {
-  spec is_far =
-    @has_square_on(1, hole.x, hole.y, far + 1) or @has_square_on(-1, hole.x, hole.y, far + 1)
+  spec is_far = @has_square_on(1, hole.center.x, hole.center.y, far + 1)
+    or @has_square_on(-1, hole.center.x, hole.center.y, far + 1)
 
   require hole.diameter.units + 2 * hole.wall.units < 2_000_000 * far
 
   claim if is_far { @is_spared_by(hole.drilling()) }
 
-  at = hole.spot.position()
+  at = hole.center.position()
   (across, up, share) = (@to.x - @from.x, @to.y - @from.y, @nearest_share(at))
   offset = @offset_at(share, at)
   if is_far {
-    @rounding_costs_a_unit(at, hole.x, hole.y, far + 1)
+    @rounding_costs_a_unit(at, hole.center.x, hole.center.y, far + 1)
     prove across * offset.y - up * offset.x == @leftness(at) * share.whole
     prove max(@leftness(at), -@leftness(at)) * share.whole > far * offset.over * @axis_length()
     if max(max(offset.x, -offset.x), max(offset.y, -offset.y)) < far * offset.over {

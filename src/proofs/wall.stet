@@ -24,12 +24,10 @@ pub proof fn Drilling.clears_along_an_axis(self, offset: Position, diameter: Int
 
 pub proof fn NewHole.far_circles_are_clear(self, circle: Circle, far: Int) {
   require @diameter.units + circle.diameter.units + 2 * @wall.units < 2_000_000 * far
-  claim @drilling().is_outside(circle)
-    or (@x - far <= circle.center.x <= @x + far and @y - far <= circle.center.y <= @y + far)
+  claim @drilling().is_outside(circle) or is_in_square(circle.center, @center.x, @center.y, far)
 
-  center = circle.center
-  if not (@x - far <= center.x <= @x + far and @y - far <= center.y <= @y + far) {
-    offset = @spot.position().offset_from(center)
+  if not is_in_square(circle.center, @center.x, @center.y, far) {
+    offset = @center.position().offset_from(circle.center)
     @drilling().clears_along_an_axis(offset, circle.diameter.units, far)
   }
 }
