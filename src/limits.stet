@@ -47,7 +47,7 @@ pub spec fn keeps_walls_to_holes(job: Job, placement: Placement) -> Bool {
   opaque
   every hole in job.bracket.holes {
     job.lines_up(placement, hole)
-      or every other in job.plate.map.holes { drilling(job, placement, hole).is_outside(other) }
+      or every other in job.plate.holes() { drilling(job, placement, hole).is_outside(other) }
   }
 }
 

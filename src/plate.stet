@@ -2,7 +2,7 @@
 import ./exact { Position, Spot, compare_with_radius, square }
 import ./hole_map { HoleMap }
 import ./measures {
-  Allowance, Diameter, Hole, Length, has_distinct_centers, is_in_square, units_per_radius,
+  Allowance, Diameter, Hole, Length, Point, has_distinct_centers, is_in_square, units_per_radius,
 }
 import ./pattern { Pattern }
 import ./rounded_spot { RoundedSpot, reach }
@@ -28,29 +28,31 @@ pub spec fn meets(at: Position, diameter_units: Int, other: Hole) -> Bool {
 }
 
 pub type Plate {
-  pub readonly map: HoleMap,
   pub readonly outline: Shape?,
   pub readonly no_drill: List<Shape>,
+  map: HoleMap,
   groups: List<Group>,
 }
-  claim has_distinct_centers(@map.holes)
-  claim every hole in @map.holes {
-    any group in @groups { group.map.holes.has(hole) }
+  claim has_distinct_centers(@holes())
+  claim every hole in @holes() {
+    any group in @groups { group.holes().has(hole) }
   }
   claim every group in @groups {
-    every hole in group.map.holes { @map.holes.has(hole) }
+    every hole in group.holes() { @holes().has(hole) }
   }
 
 // The plate's holes of about one size. A landing has to look as far as the widest hole could reach,
 // so with a single list, one wide hole would have it look at all the narrow ones.
 type Group { map: HoleMap, widest: Length }
-  claim every hole in @map.holes { hole.diameter <= @widest }
+  claim every hole in @holes() { hole.diameter <= @widest }
+
+fn Group.holes(self) -> [Hole] { @map.holes }
 
 // This goes up by one each time that the radius doubles.
 fn size_class(hole: Hole) -> Int { (hole.diameter.units / units_per_radius).bit_width() }
 
 fn Group.new(holes: [Hole]) -> Group {
-  claim is_permutation(result.map.holes, holes)
+  claim is_permutation(result.holes(), holes)
 
   var widest: Length = 0
   for hole in holes { widest = max(widest, hole.diameter) }
@@ -59,18 +61,18 @@ fn Group.new(holes: [Hole]) -> Group {
 
 fn group_by_size(holes: [Hole]) -> List<Group> {
   claim every hole in holes {
-    any group in result { group.map.holes.has(hole) }
+    any group in result { group.holes().has(hole) }
   }
 
   claim every group in result {
-    every hole in group.map.holes { holes.has(hole) }
+    every hole in group.holes() { holes.has(hole) }
   }
 
   holes.group_by(size_class).values().map(class => Group.new(class))
 }
 
 pub fn Plate.new(pattern: Pattern) -> Plate {
-  claim is_permutation(result.map.holes, pattern.holes)
+  claim is_permutation(result.holes(), pattern.holes)
   claim result.outline == pattern.outline and result.no_drill == pattern.no_drill
 
   Plate {
@@ -79,6 +81,15 @@ pub fn Plate.new(pattern: Pattern) -> Plate {
     no_drill: pattern.no_drill,
     groups: group_by_size(pattern.holes),
   }
+}
+
+// Returns the holes from left to right, and then from bottom to top.
+pub fn Plate.holes(self) -> [Hole] { @map.holes }
+
+// Returns the holes whose centers are within this distance of the point along both axes, and maybe
+// others. They're in no set order.
+pub fn Plate.holes_near(self, point: Point, distance: i128) -> [Hole] {
+  @map.near(point.x, point.y, distance)
 }
 
 pub fn are_compatible(a: Diameter, b: Diameter, tolerance: Allowance) -> Bool {
@@ -102,18 +113,17 @@ fn Group.landing(
   drill: Diameter,
 ) -> Landing {
   spec at = spot.position()
-  claim (result is :lines_up(_))
-    == any hole in @map.holes { is_match(at, diameter, tolerance, hole) }
+  claim (result is :lines_up(_)) == any hole in @holes() { is_match(at, diameter, tolerance, hole) }
   claim if result is :lines_up(hole) {
-    @map.holes.has(hole) and is_match(at, diameter, tolerance, hole)
+    @holes().has(hole) and is_match(at, diameter, tolerance, hole)
   }
 
-  claim (result is :needs_drilling) == every hole in @map.holes { not meets(at, drill.units, hole) }
+  claim (result is :needs_drilling) == every hole in @holes() { not meets(at, drill.units, hole) }
 
   longest_reach = reach(i128(drill.units) + @widest.units)
   var meets_a_hole = false
   nearby = @map.near(spot.x, spot.y, longest_reach)
-  prove every hole in @map.holes {
+  prove every hole in @holes() {
     if meets(at, drill.units, hole) {
       nearby.has(hole) and is_in_square(hole.center, spot.x, spot.y, longest_reach)
     }
@@ -121,7 +131,7 @@ fn Group.landing(
     far_holes_are_clear(spot, drill, hole, longest_reach)
   }
 
-  prove every hole in @map.holes {
+  prove every hole in @holes() {
     if at.is_on(hole.center) {
       hole.center.x == spot.x and hole.center.y == spot.y and meets(at, drill.units, hole)
     }
@@ -157,13 +167,12 @@ pub fn Plate.landing(
   drill: Diameter,
 ) -> Landing {
   spec at = spot.position()
-  claim (result is :lines_up(_))
-    == any hole in @map.holes { is_match(at, diameter, tolerance, hole) }
+  claim (result is :lines_up(_)) == any hole in @holes() { is_match(at, diameter, tolerance, hole) }
   claim if result is :lines_up(hole) {
-    @map.holes.has(hole) and is_match(at, diameter, tolerance, hole)
+    @holes().has(hole) and is_match(at, diameter, tolerance, hole)
   }
 
-  claim (result is :needs_drilling) == every hole in @map.holes { not meets(at, drill.units, hole) }
+  claim (result is :needs_drilling) == every hole in @holes() { not meets(at, drill.units, hole) }
 
   var meets_a_hole = false
   for group in @groups {
@@ -178,11 +187,11 @@ pub fn Plate.landing(
 }
 
 fn Group.has_walls_for(self, new_hole: NewHole) -> Bool {
-  claim result == every hole in @map.holes { new_hole.drilling().is_outside(hole) }
+  claim result == every hole in @holes() { new_hole.drilling().is_outside(hole) }
 
   longest_reach = new_hole.reach_to(@widest)
   nearby = @map.near(new_hole.center.x, new_hole.center.y, longest_reach)
-  prove every hole in @map.holes { nearby.has(hole) or new_hole.drilling().is_outside(hole) } by {
+  prove every hole in @holes() { nearby.has(hole) or new_hole.drilling().is_outside(hole) } by {
     new_hole.far_circles_are_clear(hole, longest_reach)
   }
 
@@ -191,7 +200,7 @@ fn Group.has_walls_for(self, new_hole: NewHole) -> Bool {
 
 // Returns true if the new hole leaves its wall to each of the plate's holes.
 pub fn Plate.has_walls_for(self, new_hole: NewHole) -> Bool {
-  claim result == every hole in @map.holes { new_hole.drilling().is_outside(hole) }
+  claim result == every hole in @holes() { new_hole.drilling().is_outside(hole) }
 
   @groups.all(group => group.has_walls_for(new_hole))
 }

@@ -1,6 +1,5 @@
 import big { Integer }
 import ./exact { Vector }
-import ./measures { Point }
 
 // Lands a hole at (x / denominator, y / denominator).
 fn land(

@@ -50,7 +50,7 @@ fn diameter_text(diameter: Diameter) -> Text { diameter.text().without_trailing_
 fn instruction(job: Job, placement: Placement, hole: Hole) -> Text {
   spec at = placement.image(hole.center)
   claim if job.lines_up(placement, hole) {
-    any partner in job.plate.map.holes {
+    any partner in job.plate.holes() {
       is_match(at, hole.diameter, job.tolerance, partner)
         and result.bytes
           == "lines up with ".bytes

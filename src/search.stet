@@ -28,7 +28,7 @@ pub data Fit { placement: Placement, matches: Size }
 
 pub spec fn Job.lines_up(self, placement: Placement, hole: Hole) -> Bool {
   opaque
-  any other in @plate.map.holes {
+  any other in @plate.holes() {
     is_match(placement.image(hole.center), hole.diameter, @tolerance, other)
   }
 }
@@ -38,7 +38,7 @@ pub spec fn Job.drilled_units(self, hole: Hole) -> Int { hole.diameter.units + @
 
 pub spec fn Job.is_clear(self, placement: Placement, hole: Hole) -> Bool {
   opaque
-  every other in @plate.map.holes {
+  every other in @plate.holes() {
     not meets(placement.image(hole.center), @drilled_units(hole), other)
   }
 }
@@ -112,7 +112,7 @@ pub fn Job.landing(self, placement: Placement, hole: Hole) -> Landing {
   claim (result is :lines_up(_)) == @lines_up(placement, hole)
   claim (result is :needs_drilling) == @is_clear(placement, hole)
   claim if result is :lines_up(other) {
-    @plate.map.holes.has(other)
+    @plate.holes().has(other)
       and is_match(placement.image(hole.center), hole.diameter, @tolerance, other)
   }
 
@@ -300,7 +300,7 @@ fn Job.partners(self, index: Index, p: Hole) -> List<Hole> {
     if @starts_on(wanted, p) { result.count(q => @goes_on_to(wanted, q)) == 1 }
   }
 
-  nearby = @plate.map.near(p.center.x, p.center.y, index.span)
+  nearby = @plate.holes_near(p.center, index.span)
   prove every wanted: Placement {
     if @starts_on(wanted, p) { nearby.count(q => @goes_on_to(wanted, q)) == 1 }
   } by {
@@ -397,9 +397,9 @@ pub fn Job.fits(self) -> List<Fit> {
   index = Index.new(@bracket.holes)
   close = @close_pairs()
   var fits = List<Fit>()
-  for at, found in take parallel.map(@plate.map.holes, p => @fits_from(index, close, p)) {
+  for at, found in take parallel.map(@plate.holes(), p => @fits_from(index, close, p)) {
     invariant every wanted: Placement {
-      times_listed(fits, wanted) == @plate.map.holes[..at].count(p => @starts_on(wanted, p))
+      times_listed(fits, wanted) == @plate.holes()[..at].count(p => @starts_on(wanted, p))
     }
 
     fits.append(found)

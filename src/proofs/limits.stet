@@ -7,7 +7,7 @@ proof fn no_wall_needs_no_check(job: Job, placement: Placement) {
 
   prove every hole in job.bracket.holes {
     if job.wall == 0 and job.is_clear(placement, hole) {
-      every other in job.plate.map.holes { drilling(job, placement, hole).is_outside(other) }
+      every other in job.plate.holes() { drilling(job, placement, hole).is_outside(other) }
     }
   }
 }
@@ -44,7 +44,7 @@ proof fn limits_judge_alike(job: Job, one: Placement, other: Placement) {
     job.lines_up(one, hole) == job.lines_up(other, hole)
       and (if job.plate.outline is some(outline) { outline.has_inside(a) == outline.has_inside(b) })
       and (every area in job.plate.no_drill { area.has_outside(a) == area.has_outside(b) })
-      and every old_hole in job.plate.map.holes { a.is_outside(old_hole) == b.is_outside(old_hole) }
+      and every old_hole in job.plate.holes() { a.is_outside(old_hole) == b.is_outside(old_hole) }
   } by {
     job.hole_fares_alike(one, other, hole)
     one.lands_alike(other, hole.center)
@@ -59,7 +59,7 @@ proof fn plate_judges_alike(job: Job, a: Drilling, b: Drilling) {
     shape_judges_alike(area, a, b)
   }
 
-  claim every hole in job.plate.map.holes { a.is_outside(hole) == b.is_outside(hole) } by {
+  claim every hole in job.plate.holes() { a.is_outside(hole) == b.is_outside(hole) } by {
     a.fares_alike(b, hole)
   }
 

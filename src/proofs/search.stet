@@ -78,7 +78,7 @@ pub proof fn Job.hole_fares_alike(self, one: Placement, other: Placement, hole: 
 
   one.lands_alike(other, hole.center)
   (a, b) = (one.image(hole.center), other.image(hole.center))
-  prove every target in @plate.map.holes {
+  prove every target in @plate.holes() {
     a.is_on(target.center) == b.is_on(target.center)
       and meets(a, @drilled_units(hole), target) == meets(b, @drilled_units(hole), target)
   } by {
@@ -209,24 +209,24 @@ proof fn Job.joins_at_most_one(self, placement: Placement, at: Int, holes: [Hole
 }
 
 proof fn Job.starts_on_one_hole(self, wanted: Placement) {
-  claim @plate.map.holes.count(p => @starts_on(wanted, p)) == if @is_usable(wanted) { 1 } else { 0 }
+  claim @plate.holes().count(p => @starts_on(wanted, p)) == if @is_usable(wanted) { 1 } else { 0 }
 
   if @is_usable(wanted) {
-    @joins_at_most_one(wanted, @first_match(wanted), @plate.map.holes)
+    @joins_at_most_one(wanted, @first_match(wanted), @plate.holes())
   }
 }
 
 proof fn Job.goes_on_to_one_hole(self, index: Index, wanted: Placement, p: Hole, nearby: [Hole]) {
   require index.covers(@bracket.holes), @starts_on(wanted, p), has_distinct_centers(nearby)
-  require every q in @plate.map.holes {
+  require every q in @plate.holes() {
     if is_in_square(q.center, p.center.x, p.center.y, index.span) { nearby.has(q) }
   }
 
   claim nearby.count(q => @goes_on_to(wanted, q)) == 1
 
   @first_two_matches(wanted)
-  prove any q in @plate.map.holes { @goes_on_to(wanted, q) }
-  prove every q in @plate.map.holes {
+  prove any q in @plate.holes() { @goes_on_to(wanted, q) }
+  prove every q in @plate.holes() {
     if @goes_on_to(wanted, q) { nearby.has(q) }
   } by {
     @is_offered(index, wanted, p, q)
