@@ -11,6 +11,10 @@ import ./wall { NewHole }
 
 part proofs/plate
 
+// One of the bracket's holes, where a placement puts it. It lines up by its own diameter. If it
+// doesn't, it's the drill that has to be clear.
+pub data PlacedHole { center: RoundedSpot, diameter: Diameter, drill_size: Diameter }
+
 pub type Landing = lines_up(Hole) | needs_drilling | breaks_in
 
 // The spec's rule for a match, of a hole at this position with one that's in the plate.
@@ -105,43 +109,40 @@ fn would_meet(spot: Spot, diameter: Diameter, other: Hole) -> Bool {
 }
 
 // Judges a landing against just these holes.
-fn Group.landing(
-  self,
-  spot: RoundedSpot,
-  diameter: Diameter,
-  tolerance: Allowance,
-  drill: Diameter,
-) -> Landing {
-  spec at = spot.position()
-  claim (result is :lines_up(_)) == any hole in @holes() { is_match(at, diameter, tolerance, hole) }
+fn Group.landing(self, placed: PlacedHole, tolerance: Allowance) -> Landing {
+  spec at = placed.center.position()
+  spec drill_units = placed.drill_size.units
+  claim (result is :lines_up(_))
+    == any hole in @holes() { is_match(at, placed.diameter, tolerance, hole) }
   claim if result is :lines_up(hole) {
-    @holes().has(hole) and is_match(at, diameter, tolerance, hole)
+    @holes().has(hole) and is_match(at, placed.diameter, tolerance, hole)
   }
 
-  claim (result is :needs_drilling) == every hole in @holes() { not meets(at, drill.units, hole) }
+  claim (result is :needs_drilling) == every hole in @holes() { not meets(at, drill_units, hole) }
 
-  longest_reach = reach(i128(drill.units) + @widest.units)
+  spot = placed.center
+  longest_reach = reach(i128(placed.drill_size.units) + @widest.units)
   var meets_a_hole = false
   nearby = @map.near(spot.x, spot.y, longest_reach)
   prove every hole in @holes() {
-    if meets(at, drill.units, hole) {
+    if meets(at, drill_units, hole) {
       nearby.has(hole) and is_in_square(hole.center, spot.x, spot.y, longest_reach)
     }
   } by {
-    far_holes_are_clear(spot, drill, hole, longest_reach)
+    far_holes_are_clear(spot, placed.drill_size, hole, longest_reach)
   }
 
   prove every hole in @holes() {
     if at.is_on(hole.center) {
-      hole.center.x == spot.x and hole.center.y == spot.y and meets(at, drill.units, hole)
+      hole.center.x == spot.x and hole.center.y == spot.y and meets(at, drill_units, hole)
     }
   } by {
-    a_shared_center(spot, drill, hole)
+    a_shared_center(spot, placed.drill_size, hole)
   }
 
   for index, hole in nearby {
-    invariant every seen in nearby[..index] { not is_match(at, diameter, tolerance, seen) }
-    invariant meets_a_hole == any seen in nearby[..index] { meets(at, drill.units, seen) }
+    invariant every seen in nearby[..index] { not is_match(at, placed.diameter, tolerance, seen) }
+    invariant meets_a_hole == any seen in nearby[..index] { meets(at, drill_units, seen) }
 
     // The lookup may return a whole column or row, and most of that is too far to need fractions.
     center = hole.center
@@ -149,34 +150,29 @@ fn Group.landing(
 
     // A match needs no drilling, so it wins even if another hole overlaps it.
     if center.x == spot.x and center.y == spot.y and spot.exact.is_at(center) {
-      if are_compatible(diameter, hole.diameter, tolerance) { return :lines_up(hole) }
+      if are_compatible(placed.diameter, hole.diameter, tolerance) { return :lines_up(hole) }
     }
 
-    meets_a_hole = meets_a_hole or would_meet(spot.exact, drill, hole)
+    meets_a_hole = meets_a_hole or would_meet(spot.exact, placed.drill_size, hole)
   }
 
   if meets_a_hole { :breaks_in } else { :needs_drilling }
 }
 
-// A hole lines up by its own diameter. If it doesn't, it's the drill that has to be clear.
-pub fn Plate.landing(
-  self,
-  spot: RoundedSpot,
-  diameter: Diameter,
-  tolerance: Allowance,
-  drill: Diameter,
-) -> Landing {
-  spec at = spot.position()
-  claim (result is :lines_up(_)) == any hole in @holes() { is_match(at, diameter, tolerance, hole) }
+pub fn Plate.landing(self, placed: PlacedHole, tolerance: Allowance) -> Landing {
+  spec at = placed.center.position()
+  spec drill_units = placed.drill_size.units
+  claim (result is :lines_up(_))
+    == any hole in @holes() { is_match(at, placed.diameter, tolerance, hole) }
   claim if result is :lines_up(hole) {
-    @holes().has(hole) and is_match(at, diameter, tolerance, hole)
+    @holes().has(hole) and is_match(at, placed.diameter, tolerance, hole)
   }
 
-  claim (result is :needs_drilling) == every hole in @holes() { not meets(at, drill.units, hole) }
+  claim (result is :needs_drilling) == every hole in @holes() { not meets(at, drill_units, hole) }
 
   var meets_a_hole = false
   for group in @groups {
-    match group.landing(spot, diameter, tolerance, drill) {
+    match group.landing(placed, tolerance) {
       :lines_up(hole) => return :lines_up(hole)
       :breaks_in => meets_a_hole = true
       :needs_drilling => {}

@@ -13,8 +13,8 @@ fn land(
 ) -> Landing {
   spot = Spot { numerator: Vector.to(Point { x, y }), denominator: Integer.from_int(denominator) }
 
-  Plate.new(Pattern.parse(plate))
-    .landing(RoundedSpot(spot), diameter, tolerance, diameter + oversize)
+  placed = PlacedHole { center: RoundedSpot(spot), diameter, drill_size: diameter + oversize }
+  Plate.new(Pattern.parse(plate)).landing(placed, tolerance)
 }
 
 test "a hole lines up with one that has its center and its size" {

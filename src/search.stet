@@ -9,7 +9,7 @@ import ./measures {
 }
 import ./pattern { Pattern }
 import ./placement { Placement, Side }
-import ./plate { Landing, Plate, are_compatible, is_match, judged_alike, meets }
+import ./plate { Landing, PlacedHole, Plate, are_compatible, is_match, judged_alike, meets }
 import ./rounded_spot { RoundedSpot }
 
 part proofs/search
@@ -116,8 +116,13 @@ pub fn Job.landing(self, placement: Placement, hole: Hole) -> Landing {
       and is_match(placement.image(hole.center), hole.diameter, @tolerance, other)
   }
 
-  spot = RoundedSpot(placement.place(hole.center))
-  @plate.landing(spot, hole.diameter, @tolerance, @drill_size(hole))
+  placed = PlacedHole {
+    center: RoundedSpot(placement.place(hole.center)),
+    diameter: hole.diameter,
+    drill_size: @drill_size(hole),
+  }
+
+  @plate.landing(placed, @tolerance)
 }
 
 // The positions of two of the bracket's holes in its list.
