@@ -35,6 +35,12 @@ pub fn RoundedSpot.at(point: Point) -> RoundedSpot {
   RoundedSpot { exact: Spot.at(point), x: point.x, y: point.y }
 }
 
+pub fn RoundedSpot.is_at(self, point: Point) -> Bool {
+  claim result == @position().is_on(point)
+
+  point.x == @x and point.y == @y and @exact.is_at(point)
+}
+
 // Returns a whole number that's more than the radius of a circle that's this many millionths wide.
 // So such a circle around a spot can only touch the points that are near it, by this distance.
 pub fn reach(width: i128) -> i128 { width / units_per_radius + 1 }
