@@ -6,6 +6,15 @@ pub spec fn is_in_square(point: Point, x: Int, y: Int, distance: Int) -> Bool {
   x - distance <= point.x <= x + distance and y - distance <= point.y <= y + distance
 }
 
+pub spec fn steps_apart(a: Point, b: Point) -> Int {
+  max(a.x - b.x, b.x - a.x) + max(a.y - b.y, b.y - a.y)
+}
+
+// The length of a path that follows the axes, which is never less than the straight distance.
+pub fn grid_distance(a: Point, b: Point) -> i128 {
+  (i128(a.x) - b.x).abs() + (i128(a.y) - b.y).abs()
+}
+
 // Six places are enough to write a 64th of an inch exactly.
 pub type Length = Decimal(6)
 pub type Diameter = Length where it > 0

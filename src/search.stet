@@ -5,11 +5,14 @@ import parallel
 import ./exact { Spot, compare_with_radius, distance_squared, square, squared_distance }
 import ./hole_map { left_to_right }
 import ./measures {
-  Allowance, Diameter, Hole, Point, has_distinct_centers, is_in_square, units_per_radius,
+  Allowance, Diameter, Hole, Point, grid_distance, has_distinct_centers, is_in_square, steps_apart,
+  units_per_radius,
 }
+import ./pair_index { Pair, PairIndex, times_indexed }
 import ./pattern { Pattern }
 import ./placement { Placement, Side }
 import ./plate { Landing, PlacedHole, Plate, are_compatible, is_match, judged_alike, meets }
+import ./ranking { has_ties_in_order, rank }
 import ./rounded_spot { RoundedSpot }
 
 part proofs/search
@@ -93,14 +96,6 @@ pub spec fn times_listed(fits: [Fit], placement: Placement) -> Int {
   fits.count(fit => fit.placement.is_same_as(placement))
 }
 
-pub spec fn has_ties_in_order(fits: [Fit]) -> Bool {
-  every i in 1..fits.size {
-    if fits[i - 1].matches == fits[i].matches {
-      not fits[i].placement.is_earlier_than(fits[i - 1].placement)
-    }
-  }
-}
-
 pub fn Job.drill_size(self, hole: Hole) -> Diameter {
   claim result.units == @drilled_units(hole)
 
@@ -123,37 +118,6 @@ pub fn Job.landing(self, placement: Placement, hole: Hole) -> Landing {
   }
 
   @plate.landing(placed, @tolerance)
-}
-
-// The positions of two of the bracket's holes in its list.
-data Pair { first: Size, second: Size } where first < second
-
-// The bracket's pairs by squared distance. No pair is farther apart than the span.
-data Index { pairs: Map<Integer, List<Pair>>, span: i128 }
-
-// The length of a path that follows the axes, which is never less than the straight distance.
-fn grid_distance(a: Point, b: Point) -> i128 { (i128(a.x) - b.x).abs() + (i128(a.y) - b.y).abs() }
-
-fn Index.new(holes: [Hole]) -> Index {
-  claim result.covers(holes)
-
-  var pairs = Map<Integer, List<Pair>>(), span: i128 = 0
-  for second in 0..holes.size {
-    for first in 0..second {
-      invariant is_indexed_up_to(pairs, span, holes, first, second)
-
-      (a, b) = (holes[first].center, holes[second].center)
-      distance = squared_distance(a, b)
-      prove every key: Integer { (key == distance) == (key.value() == distance.value()) } by {
-        key.equals_by_value(distance)
-      }
-
-      pairs.get_or_insert(distance, []).push(Pair { first, second })
-      span = max(span, grid_distance(a, b))
-    }
-  }
-
-  Index { pairs, span }
 }
 
 fn has_metal_between(a: Point, b: Point, diameters: i128) -> Bool {
@@ -254,7 +218,7 @@ fn Job.try_pair(self, close: [Pair], side: Side, pair: Pair, p: Hole, q: Hole) -
 }
 
 // Returns the fits whose first two matches are on p and q.
-fn Job.fits_on(self, index: Index, close: [Pair], p: Hole, q: Hole) -> List<Fit> {
+fn Job.fits_on(self, index: PairIndex, close: [Pair], p: Hole, q: Hole) -> List<Fit> {
   proved require index.covers(@bracket.holes) and @are_close_pairs(close)
   claim every fit in result { @is_right(fit) }
   claim every wanted: Placement {
@@ -290,16 +254,9 @@ fn Job.fits_on(self, index: Index, close: [Pair], p: Hole, q: Hole) -> List<Fit>
   fits
 }
 
-// Returns true if some pair of the bracket's holes is as far apart as p and q.
-fn Index.has_distance(self, p: Point, q: Point) -> Bool {
-  (i128(q.x) - p.x).abs() <= @span
-    and (i128(q.y) - p.y).abs() <= @span
-    and @pairs.has(squared_distance(p, q))
-}
-
 // Returns the holes that a second match could be on, if the first is on p. Placements that tie are
 // listed in this order.
-fn Job.partners(self, index: Index, p: Hole) -> List<Hole> {
+fn Job.partners(self, index: PairIndex, p: Hole) -> List<Hole> {
   proved require index.covers(@bracket.holes)
   claim every wanted: Placement {
     if @starts_on(wanted, p) { result.count(q => @goes_on_to(wanted, q)) == 1 }
@@ -335,7 +292,7 @@ fn Job.partners(self, index: Index, p: Hole) -> List<Hole> {
 }
 
 // Returns the fits whose first match is on p.
-fn Job.fits_from(self, index: Index, close: [Pair], p: Hole) -> List<Fit> {
+fn Job.fits_from(self, index: PairIndex, close: [Pair], p: Hole) -> List<Fit> {
   proved require index.covers(@bracket.holes) and @are_close_pairs(close)
   claim every fit in result { @is_right(fit) }
   claim every wanted: Placement {
@@ -360,35 +317,6 @@ fn Job.fits_from(self, index: Index, close: [Pair], p: Hole) -> List<Fit> {
   fits
 }
 
-fn are_ties_sorted(fits: [Fit]) -> Bool {
-  claim result == has_ties_in_order(fits)
-
-  for i in 1..fits.size {
-    (previous, fit) = (fits[i - 1], fits[i])
-    if previous.matches == fit.matches and fit.placement.comes_before(previous.placement) {
-      return false
-    }
-  }
-
-  true
-}
-
-fn rank(edit fits: List<Fit>) {
-  claim is_permutation(fits, old fits)
-  claim every i in 1..fits.size { fits[i - 1].matches >= fits[i].matches }
-  claim has_ties_in_order(fits)
-
-  // The second sort is stable, so the first one breaks its ties.
-  fits.sort_by(fit => (fit.placement.side == :flipped, fit.placement.degrees()))
-  fits.sort_by_int(fit => -fit.matches)
-  if are_ties_sorted(fits) { return }
-
-  // Some angles were too close for floats to tell apart. Sorting them exactly is slower.
-  fits.sort_with((a, b) => a.placement.comes_before(b.placement))
-  fits.sort_by_int(fit => -fit.matches)
-  if not are_ties_sorted(fits) { panic("an exact sort leaves the ties in order") }
-}
-
 // Returns every fit with two or more matches, most first. Ties go face up first, and then by angle.
 pub fn Job.fits(self) -> List<Fit> {
   claim every fit in result { @is_right(fit) }
@@ -399,7 +327,7 @@ pub fn Job.fits(self) -> List<Fit> {
   claim every i in 1..result.size { result[i - 1].matches >= result[i].matches }
   claim has_ties_in_order(result)
 
-  index = Index.new(@bracket.holes)
+  index = PairIndex.new(@bracket.holes)
   close = @close_pairs()
   var fits = List<Fit>()
   for at, found in take parallel.map(@plate.holes(), p => @fits_from(index, close, p)) {

@@ -29,8 +29,6 @@ spec fn Job.second_match(self, placement: Placement) -> Int {
   after + (@bracket.holes[after..].find_where(hole => @lines_up(placement, hole)) else 0)
 }
 
-spec fn Pair.is_at(self, first: Int, second: Int) -> Bool { @first == first and @second == second }
-
 proof fn Job.first_two_matches(self, placement: Placement) {
   spec first = @first_match(placement)
   spec second = @second_match(placement)
@@ -125,60 +123,13 @@ proof fn Job.suggestion_stands_for(
   }
 }
 
-// How many times the index has this pair under this key.
-spec fn times_indexed(
-  pairs: Map<Integer, List<Pair>>,
-  key: Integer,
-  first: Int,
-  second: Int,
-) -> Int {
-  if pairs.get(key) is some(list) { list.count(pair => pair.is_at(first, second)) } else { 0 }
-}
-
-spec fn steps_apart(a: Point, b: Point) -> Int {
-  max(a.x - b.x, b.x - a.x) + max(a.y - b.y, b.y - a.y)
-}
-
-// The index has just the pairs that come before this one.
-spec fn is_indexed_up_to(
-  pairs: Map<Integer, List<Pair>>,
-  span: Int,
-  holes: [Hole],
-  first: Int,
-  second: Int,
-) -> Bool {
-  every j in 0..holes.size {
-    every i in 0..j {
-      is_done = j < second or (j == second and i < first)
-      (not is_done or steps_apart(holes[i].center, holes[j].center) <= span)
-        and every key: Integer {
-          is_its_key = key.value() == distance_squared(holes[i].center, holes[j].center)
-          times_indexed(pairs, key, i, j) == if is_done and is_its_key { 1 } else { 0 }
-        }
-    }
-  }
-}
-
-spec fn Index.covers(self, holes: [Hole]) -> Bool {
-  opaque
-  every second in 0..holes.size {
-    every first in 0..second {
-      steps_apart(holes[first].center, holes[second].center) <= @span and every key: Integer {
-        if key.value() == distance_squared(holes[first].center, holes[second].center) {
-          times_indexed(@pairs, key, first, second) == 1
-        }
-      }
-    }
-  }
-}
-
 proof fn axis_within_steps(x: Int, y: Int, across: Int, up: Int) {
   require across >= 0, up >= 0, square(x) + square(y) == square(across) + square(up)
   claim -(across + up) <= x <= across + up
 }
 
 // The index offers the wanted placement's first two matches, once, for the holes that they're on.
-proof fn Job.is_offered(self, index: Index, wanted: Placement, p: Hole, q: Hole) {
+proof fn Job.is_offered(self, index: PairIndex, wanted: Placement, p: Hole, q: Hole) {
   require index.covers(@bracket.holes), @starts_on(wanted, p), @goes_on_to(wanted, q)
   claim -index.span <= p.center.x - q.center.x <= index.span
   claim -index.span <= p.center.y - q.center.y <= index.span
@@ -216,7 +167,13 @@ proof fn Job.starts_on_one_hole(self, wanted: Placement) {
   }
 }
 
-proof fn Job.goes_on_to_one_hole(self, index: Index, wanted: Placement, p: Hole, nearby: [Hole]) {
+proof fn Job.goes_on_to_one_hole(
+  self,
+  index: PairIndex,
+  wanted: Placement,
+  p: Hole,
+  nearby: [Hole],
+) {
   require index.covers(@bracket.holes), @starts_on(wanted, p), has_distinct_centers(nearby)
   require every q in @plate.holes() {
     if is_in_square(q.center, p.center.x, p.center.y, index.span) { nearby.has(q) }
