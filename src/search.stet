@@ -132,7 +132,7 @@ fn has_metal_between(a: Point, b: Point, diameters: i128) -> Bool {
 }
 
 // A placement keeps distances, so this is the same wherever the bracket is laid.
-fn Job.is_too_close(self, a: Hole, b: Hole) -> Bool {
+fn Job.is_merging_pair(self, a: Hole, b: Hole) -> Bool {
   claim result == @would_merge(a, b)
 
   own = i128(a.diameter.units) + b.diameter.units
@@ -141,43 +141,54 @@ fn Job.is_too_close(self, a: Hole, b: Hole) -> Bool {
 }
 
 // Returns the pairs of the bracket's holes that can't both be drilled.
-fn Job.close_pairs(self) -> List<Pair> {
-  claim @are_close_pairs(result)
+fn Job.merging_pairs(self) -> List<Pair> {
+  claim @are_merging_pairs(result)
 
   holes = @bracket.holes
-  var close = List<Pair>()
+  var pairs = List<Pair>()
   for second in 0..holes.size {
     for first in 0..second {
-      if @is_too_close(holes[first], holes[second]) { close.push(Pair { first, second }) }
+      if @is_merging_pair(holes[first], holes[second]) { pairs.push(Pair { first, second }) }
     }
   }
 
-  close
+  pairs
+}
+
+// A job, and what's worked out from its bracket before any placement is tried.
+type Search { job: read Job, index: PairIndex, merging_pairs: List<Pair> }
+  claim @index.covers(@job.bracket.holes)
+  claim @job.are_merging_pairs(@merging_pairs)
+
+fn Search.new(job: Job) -> Search {
+  claim identical(result.job, job)
+
+  Search { job, index: PairIndex(job.bracket.holes), merging_pairs: job.merging_pairs() }
 }
 
 // Checks the placement against each of the bracket's holes. Every pair of a placement's matches
 // suggests it, so to list it once, this only accepts it from its first two.
-fn Job.check(self, close: [Pair], take placement: Placement, pair: Pair) -> Fit? {
-  require pair.second < @bracket.holes.size
-  proved require @are_close_pairs(close)
-  claim (result is not none) == (@is_usable(old placement) and @leads(old placement, pair))
-  claim if result is some(fit) { fit.placement == old placement and @is_right(fit) }
+fn Search.check(self, take placement: Placement, pair: Pair) -> Fit? {
+  require pair.second < @job.bracket.holes.size
+  claim (result is not none) == (@job.is_usable(old placement) and @job.leads(old placement, pair))
+  claim if result is some(fit) { fit.placement == old placement and @job.is_right(fit) }
 
   var matches = 0, is_drilled = List<Bool>()
-  for at, hole in @bracket.holes {
-    invariant every seen in @bracket.holes[..at] {
-      @lines_up(placement, seen) or @is_clear(placement, seen)
+  for at, hole in @job.bracket.holes {
+    invariant every seen in @job.bracket.holes[..at] {
+      @job.lines_up(placement, seen) or @job.is_clear(placement, seen)
     }
 
     invariant every i in 0..min(at, pair.second + 1) {
-      @lines_up(placement, @bracket.holes[i]) == (i == pair.first or i == pair.second)
+      @job.lines_up(placement, @job.bracket.holes[i]) == (i == pair.first or i == pair.second)
     }
 
-    // The close pairs are judged by this list, once it has every hole.
-    invariant is_drilled.size == at
-      and every i in 0..at { is_drilled[i] == not @lines_up(placement, @bracket.holes[i]) }
+    // The merging pairs are judged by this list, once it has every hole.
+    invariant is_drilled.size == at and every i in 0..at {
+      is_drilled[i] == not @job.lines_up(placement, @job.bracket.holes[i])
+    }
 
-    landing = @landing(placement, hole)
+    landing = @job.landing(placement, hole)
     if landing is :breaks_in { return none }
 
     lines_up = landing is :lines_up(_)
@@ -187,68 +198,67 @@ fn Job.check(self, close: [Pair], take placement: Placement, pair: Pair) -> Fit?
     is_drilled.push(not lines_up)
   }
 
-  proof @close_pairs_decide(close, placement, is_drilled)
-  if close.any(both => is_drilled[both.first] and is_drilled[both.second]) { return none }
+  proof @job.merging_pairs_decide(@merging_pairs, placement, is_drilled)
+  if @merging_pairs.any(both => is_drilled[both.first] and is_drilled[both.second]) { return none }
 
-  proof @a_leading_pair_is_two_matches(placement, pair)
+  proof @job.a_leading_pair_is_two_matches(placement, pair)
   Fit { placement, matches }
 }
 
 // Tries the pair's first hole on p and its second on q, which are the same distance apart.
-fn Job.try_pair(self, close: [Pair], side: Side, pair: Pair, p: Hole, q: Hole) -> Fit? {
-  proved require @are_close_pairs(close)
-  claim if result is some(fit) { @is_right(fit) }
+fn Search.try_pair(self, side: Side, pair: Pair, p: Hole, q: Hole) -> Fit? {
+  claim if result is some(fit) { @job.is_right(fit) }
   claim every wanted: Placement {
     (result is some(fit) and fit.placement.is_same_as(wanted))
-      == (wanted.side == side and @comes_from(wanted, pair, p, q))
+      == (wanted.side == side and @job.comes_from(wanted, pair, p, q))
   }
 
-  (a, b) = (@bracket.holes[pair.first], @bracket.holes[pair.second])
-  if not are_compatible(a.diameter, p.diameter, @tolerance) { return none }
-  if not are_compatible(b.diameter, q.diameter, @tolerance) { return none }
+  (a, b) = (@job.bracket.holes[pair.first], @job.bracket.holes[pair.second])
+  if not are_compatible(a.diameter, p.diameter, @job.tolerance) { return none }
+  if not are_compatible(b.diameter, q.diameter, @job.tolerance) { return none }
   suggested = Placement.joining(side, a.center, b.center, p.center, q.center)
   prove every wanted: Placement {
-    (suggested.is_same_as(wanted) and @is_usable(suggested) and @leads(suggested, pair))
-      == (wanted.side == side and @comes_from(wanted, pair, p, q))
+    (suggested.is_same_as(wanted) and @job.is_usable(suggested) and @job.leads(suggested, pair))
+      == (wanted.side == side and @job.comes_from(wanted, pair, p, q))
   } by {
-    @suggestion_stands_for(suggested, wanted, pair, p, q)
+    @job.suggestion_stands_for(suggested, wanted, pair, p, q)
   }
 
-  @check(close, suggested, pair)
+  @check(suggested, pair)
 }
 
 // Returns the fits whose first two matches are on p and q.
-fn Job.fits_on(self, index: PairIndex, close: [Pair], p: Hole, q: Hole) -> List<Fit> {
-  proved require index.covers(@bracket.holes) and @are_close_pairs(close)
-  claim every fit in result { @is_right(fit) }
+fn Search.fits_on(self, p: Hole, q: Hole) -> List<Fit> {
+  claim every fit in result { @job.is_right(fit) }
   claim every wanted: Placement {
     times_listed(result, wanted)
-      == if @starts_on(wanted, p) and @goes_on_to(wanted, q) { 1 } else { 0 }
+      == if @job.starts_on(wanted, p) and @job.goes_on_to(wanted, q) { 1 } else { 0 }
   }
 
   var fits = List<Fit>()
   distance = squared_distance(p.center, q.center)
   prove every wanted: Placement {
-    if @starts_on(wanted, p) and @goes_on_to(wanted, q) {
-      times_indexed(index.pairs, distance, @first_match(wanted), @second_match(wanted)) == 1
+    if @job.starts_on(wanted, p) and @job.goes_on_to(wanted, q) {
+      times_indexed(@index.pairs, distance, @job.first_match(wanted), @job.second_match(wanted))
+        == 1
     }
   } by {
-    @is_offered(index, wanted, p, q)
+    @job.is_offered(@index, wanted, p, q)
   }
 
-  pairs = index.pairs.get(distance) else return fits
+  pairs = @index.pairs.get(distance) else return fits
   for at, pair in pairs {
     invariant every wanted: Placement {
       times_listed(fits, wanted)
-        == if @starts_on(wanted, p) and @goes_on_to(wanted, q) {
-          pairs[..at].count(seen => seen.is_at(@first_match(wanted), @second_match(wanted)))
+        == if @job.starts_on(wanted, p) and @job.goes_on_to(wanted, q) {
+          pairs[..at].count(seen => seen.is_at(@job.first_match(wanted), @job.second_match(wanted)))
         } else {
           0
         }
     }
 
-    if @try_pair(close, :face_up, pair, p, q) is some(fit) { fits.push(fit) }
-    if @try_pair(close, :flipped, pair, p, q) is some(fit) { fits.push(fit) }
+    if @try_pair(:face_up, pair, p, q) is some(fit) { fits.push(fit) }
+    if @try_pair(:flipped, pair, p, q) is some(fit) { fits.push(fit) }
   }
 
   fits
@@ -256,33 +266,32 @@ fn Job.fits_on(self, index: PairIndex, close: [Pair], p: Hole, q: Hole) -> List<
 
 // Returns the holes that a second match could be on, if the first is on p. Placements that tie are
 // listed in this order.
-fn Job.partners(self, index: PairIndex, p: Hole) -> List<Hole> {
-  proved require index.covers(@bracket.holes)
+fn Search.partners(self, p: Hole) -> List<Hole> {
   claim every wanted: Placement {
-    if @starts_on(wanted, p) { result.count(q => @goes_on_to(wanted, q)) == 1 }
+    if @job.starts_on(wanted, p) { result.count(q => @job.goes_on_to(wanted, q)) == 1 }
   }
 
-  nearby = @plate.holes_near(p.center, index.span)
+  nearby = @job.plate.holes_near(p.center, @index.span)
   prove every wanted: Placement {
-    if @starts_on(wanted, p) { nearby.count(q => @goes_on_to(wanted, q)) == 1 }
+    if @job.starts_on(wanted, p) { nearby.count(q => @job.goes_on_to(wanted, q)) == 1 }
   } by {
-    @goes_on_to_one_hole(index, wanted, p, nearby)
+    @job.goes_on_to_one_hole(@index, wanted, p, nearby)
   }
 
   var partners = List<Hole>()
   for at, q in nearby {
     invariant every wanted: Placement {
-      if @starts_on(wanted, p) {
-        partners.count(seen => @goes_on_to(wanted, seen))
-          == nearby[..at].count(seen => @goes_on_to(wanted, seen))
+      if @job.starts_on(wanted, p) {
+        partners.count(seen => @job.goes_on_to(wanted, seen))
+          == nearby[..at].count(seen => @job.goes_on_to(wanted, seen))
       }
     }
 
-    is_partner = index.has_distance(p.center, q.center)
+    is_partner = @index.has_distance(p.center, q.center)
     prove every wanted: Placement {
-      if @starts_on(wanted, p) and @goes_on_to(wanted, q) { is_partner }
+      if @job.starts_on(wanted, p) and @job.goes_on_to(wanted, q) { is_partner }
     } by {
-      @is_offered(index, wanted, p, q)
+      @job.is_offered(@index, wanted, p, q)
     }
 
     if is_partner { partners.push(q) }
@@ -292,26 +301,25 @@ fn Job.partners(self, index: PairIndex, p: Hole) -> List<Hole> {
 }
 
 // Returns the fits whose first match is on p.
-fn Job.fits_from(self, index: PairIndex, close: [Pair], p: Hole) -> List<Fit> {
-  proved require index.covers(@bracket.holes) and @are_close_pairs(close)
-  claim every fit in result { @is_right(fit) }
+fn Search.fits_from(self, p: Hole) -> List<Fit> {
+  claim every fit in result { @job.is_right(fit) }
   claim every wanted: Placement {
-    times_listed(result, wanted) == if @starts_on(wanted, p) { 1 } else { 0 }
+    times_listed(result, wanted) == if @job.starts_on(wanted, p) { 1 } else { 0 }
   }
 
   var fits = List<Fit>()
-  partners = @partners(index, p)
+  partners = @partners(p)
   for at, q in partners {
     invariant every wanted: Placement {
       times_listed(fits, wanted)
-        == if @starts_on(wanted, p) {
-          partners[..at].count(seen => @goes_on_to(wanted, seen))
+        == if @job.starts_on(wanted, p) {
+          partners[..at].count(seen => @job.goes_on_to(wanted, seen))
         } else {
           0
         }
     }
 
-    fits.append(@fits_on(index, close, p, q))
+    fits.append(@fits_on(p, q))
   }
 
   fits
@@ -327,10 +335,9 @@ pub fn Job.fits(self) -> List<Fit> {
   claim every i in 1..result.size { result[i - 1].matches >= result[i].matches }
   claim has_ties_in_order(result)
 
-  index = PairIndex.new(@bracket.holes)
-  close = @close_pairs()
+  search = Search(self)
   var fits = List<Fit>()
-  for at, found in take parallel.map(@plate.holes(), p => @fits_from(index, close, p)) {
+  for at, found in take parallel.map(@plate.holes(), p => search.fits_from(p)) {
     invariant every wanted: Placement {
       times_listed(fits, wanted) == @plate.holes()[..at].count(p => @starts_on(wanted, p))
     }

@@ -192,19 +192,19 @@ proof fn Job.goes_on_to_one_hole(
   @joins_at_most_one(wanted, @second_match(wanted), nearby)
 }
 
-// Why the close pairs settle whether a placement merges holes, and why the rest stay apart.
+// Why the merging pairs settle whether a placement merges holes, and why the rest stay apart.
 
 // The list has just the pairs that would merge.
-spec fn Job.are_close_pairs(self, close: [Pair]) -> Bool {
+spec fn Job.are_merging_pairs(self, pairs: [Pair]) -> Bool {
   opaque
   holes = @bracket.holes
-  (every pair in close {
+  (every pair in pairs {
     pair.second < holes.size and @would_merge(holes[pair.first], holes[pair.second])
   })
     and every second in 0..holes.size {
       every first in 0..second {
         if @would_merge(holes[first], holes[second]) {
-          any pair in close { pair.is_at(first, second) }
+          any pair in pairs { pair.is_at(first, second) }
         }
       }
     }
@@ -223,20 +223,20 @@ proof fn Job.merges_either_way(self, a: Hole, b: Hole) {
   claim not @would_merge(a, a)
 }
 
-proof fn Job.close_pairs_decide(self, close: [Pair], placement: Placement, is_drilled: [Bool]) {
+proof fn Job.merging_pairs_decide(self, pairs: [Pair], placement: Placement, is_drilled: [Bool]) {
   spec holes = @bracket.holes
 
-  require @are_close_pairs(close), is_drilled.size == holes.size
+  require @are_merging_pairs(pairs), is_drilled.size == holes.size
   require every i in 0..holes.size { is_drilled[i] == not @lines_up(placement, holes[i]) }
 
-  claim every both in close { both.second < holes.size }
+  claim every both in pairs { both.second < holes.size }
   claim @merges_holes(placement)
-    == any both in close { is_drilled[both.first] and is_drilled[both.second] }
+    == any both in pairs { is_drilled[both.first] and is_drilled[both.second] }
 
   prove every i in 0..holes.size {
     every j in 0..holes.size {
       if @would_merge(holes[i], holes[j]) {
-        any both in close { both.is_at(min(i, j), max(i, j)) }
+        any both in pairs { both.is_at(min(i, j), max(i, j)) }
       }
     }
   } by {
