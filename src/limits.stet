@@ -1,9 +1,10 @@
 // Leaves out the placements that would drill where the plate can't take it, and counts them.
 import parallel
 import ./measures { Hole }
+import ./merging { are_apart, drills_apart, keeps_holes_apart }
 import ./placement { Placement }
 import ./rounded_spot { RoundedSpot }
-import ./search { Fit, Job, are_apart, times_listed }
+import ./search { Fit, Job, times_listed }
 import ./shapes { Shape }
 import ./wall { Drilling, NewHole }
 
@@ -151,12 +152,12 @@ pub fn listing(job: Job) -> Listing {
         if are_apart(a.center, b.center, a.diameter.units + b.diameter.units) {
           job.lines_up(fit.placement, a)
             or job.lines_up(fit.placement, b)
-            or job.drills_apart(fit.placement, a, b)
+            or drills_apart(job, fit.placement, a, b)
         }
       }
     }
   } by {
-    job.keeps_holes_apart(fit.placement, a, b)
+    keeps_holes_apart(job, fit.placement, a, b)
   }
 
   claim if job.plate.outline is none and job.plate.no_drill.is_empty() and job.wall == 0 {

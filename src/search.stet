@@ -2,12 +2,13 @@
 // of the bracket's holes on every pair of the plate's that's the same distance apart.
 import big { Integer }
 import parallel
-import ./exact { Spot, compare_with_radius, distance_squared, square, squared_distance }
+import ./exact { distance_squared, square, squared_distance }
 import ./hole_map { left_to_right }
 import ./measures {
-  Allowance, Diameter, Hole, Point, grid_distance, has_distinct_centers, is_in_square, steps_apart,
+  Allowance, Diameter, Hole, Point, has_distinct_centers, is_in_square, steps_apart,
   units_per_radius,
 }
+import ./merging { are_merging_pairs, merges_holes, merging_pairs, merging_pairs_decide }
 import ./pair_index { Pair, PairIndex, times_indexed }
 import ./pattern { Pattern }
 import ./placement { Placement, Side }
@@ -46,36 +47,6 @@ pub spec fn Job.is_clear(self, placement: Placement, hole: Hole) -> Bool {
   }
 }
 
-// Holes at these two centers of the bracket, with diameters that add up to this many millionths,
-// neither touch nor overlap.
-pub spec fn are_apart(a: Point, b: Point, diameters: Int) -> Bool {
-  opaque
-  4_000_000_000_000 * distance_squared(a, b) > square(diameters)
-}
-
-// The holes are apart in the bracket, but wouldn't be if both were drilled.
-pub spec fn Job.would_merge(self, a: Hole, b: Hole) -> Bool {
-  opaque
-  are_apart(a.center, b.center, a.diameter.units + b.diameter.units)
-    and not are_apart(a.center, b.center, @drilled_units(a) + @drilled_units(b))
-}
-
-pub spec fn Job.merges_holes(self, placement: Placement) -> Bool {
-  opaque
-  any a in @bracket.holes {
-    any b in @bracket.holes {
-      @would_merge(a, b) and not @lines_up(placement, a) and not @lines_up(placement, b)
-    }
-  }
-}
-
-// There's metal on the plate between the holes that are drilled for a and for b.
-pub spec fn Job.drills_apart(self, placement: Placement, a: Hole, b: Hole) -> Bool {
-  (one, other) = (placement.image(a.center), placement.image(b.center))
-  4_000_000_000_000 * (square(one.x - other.x) + square(one.y - other.y))
-    > square(@drilled_units(a) + @drilled_units(b)) * square(one.over)
-}
-
 pub spec fn Job.match_count(self, placement: Placement) -> Int {
   @bracket.holes.count(hole => @lines_up(placement, hole))
 }
@@ -84,7 +55,7 @@ pub spec fn Job.match_count(self, placement: Placement) -> Int {
 pub spec fn Job.is_usable(self, placement: Placement) -> Bool {
   opaque
   @match_count(placement) >= 2
-    and not @merges_holes(placement)
+    and not merges_holes(self, placement)
     and every hole in @bracket.holes { @lines_up(placement, hole) or @is_clear(placement, hole) }
 }
 
@@ -120,50 +91,15 @@ pub fn Job.landing(self, placement: Placement, hole: Hole) -> Landing {
   @plate.landing(placed, @tolerance)
 }
 
-fn has_metal_between(a: Point, b: Point, diameters: i128) -> Bool {
-  require diameters >= 0
-  claim result == are_apart(a, b, diameters)
-
-  // The straight distance is at least half of this one, which needs no big integers.
-  proof far_holes_are_apart(a, b, diameters)
-  if grid_distance(a, b) * units_per_radius > 2 * diameters { return true }
-
-  compare_with_radius(Spot.between(a, b), diameters) > 0
-}
-
-// A placement keeps distances, so this is the same wherever the bracket is laid.
-fn Job.is_merging_pair(self, a: Hole, b: Hole) -> Bool {
-  claim result == @would_merge(a, b)
-
-  own = i128(a.diameter.units) + b.diameter.units
-  drilled = own + 2 * i128(@oversize.units)
-  not has_metal_between(a.center, b.center, drilled) and has_metal_between(a.center, b.center, own)
-}
-
-// Returns the pairs of the bracket's holes that can't both be drilled.
-fn Job.merging_pairs(self) -> List<Pair> {
-  claim @are_merging_pairs(result)
-
-  holes = @bracket.holes
-  var pairs = List<Pair>()
-  for second in 0..holes.size {
-    for first in 0..second {
-      if @is_merging_pair(holes[first], holes[second]) { pairs.push(Pair { first, second }) }
-    }
-  }
-
-  pairs
-}
-
 // A job, and what's worked out from its bracket before any placement is tried.
 type Search { job: read Job, index: PairIndex, merging_pairs: List<Pair> }
   claim @index.covers(@job.bracket.holes)
-  claim @job.are_merging_pairs(@merging_pairs)
+  claim are_merging_pairs(@job, @merging_pairs)
 
 fn Search.new(job: Job) -> Search {
   claim identical(result.job, job)
 
-  Search { job, index: PairIndex(job.bracket.holes), merging_pairs: job.merging_pairs() }
+  Search { job, index: PairIndex(job.bracket.holes), merging_pairs: merging_pairs(job) }
 }
 
 // Checks the placement against each of the bracket's holes. Every pair of a placement's matches
@@ -198,7 +134,7 @@ fn Search.check(self, take placement: Placement, pair: Pair) -> Fit? {
     is_drilled.push(not lines_up)
   }
 
-  proof @job.merging_pairs_decide(@merging_pairs, placement, is_drilled)
+  proof merging_pairs_decide(@job, @merging_pairs, placement, is_drilled)
   if @merging_pairs.any(both => is_drilled[both.first] and is_drilled[both.second]) { return none }
 
   proof @job.a_leading_pair_is_two_matches(placement, pair)

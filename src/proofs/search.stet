@@ -191,78 +191,3 @@ proof fn Job.goes_on_to_one_hole(
 
   @joins_at_most_one(wanted, @second_match(wanted), nearby)
 }
-
-// Why the merging pairs settle whether a placement merges holes, and why the rest stay apart.
-
-// The list has just the pairs that would merge.
-spec fn Job.are_merging_pairs(self, pairs: [Pair]) -> Bool {
-  opaque
-  holes = @bracket.holes
-  (every pair in pairs {
-    pair.second < holes.size and @would_merge(holes[pair.first], holes[pair.second])
-  })
-    and every second in 0..holes.size {
-      every first in 0..second {
-        if @would_merge(holes[first], holes[second]) {
-          any pair in pairs { pair.is_at(first, second) }
-        }
-      }
-    }
-}
-
-proof fn far_holes_are_apart(a: Point, b: Point, diameters: Int) {
-  require diameters >= 0
-  claim if steps_apart(a, b) * 1_000_000 > diameters { are_apart(a, b, diameters) }
-
-  (across, up) = (max(a.x - b.x, b.x - a.x), max(a.y - b.y, b.y - a.y))
-  prove square(across) == square(a.x - b.x) and square(up) == square(a.y - b.y)
-}
-
-proof fn Job.merges_either_way(self, a: Hole, b: Hole) {
-  claim @would_merge(a, b) == @would_merge(b, a)
-  claim not @would_merge(a, a)
-}
-
-proof fn Job.merging_pairs_decide(self, pairs: [Pair], placement: Placement, is_drilled: [Bool]) {
-  spec holes = @bracket.holes
-
-  require @are_merging_pairs(pairs), is_drilled.size == holes.size
-  require every i in 0..holes.size { is_drilled[i] == not @lines_up(placement, holes[i]) }
-
-  claim every both in pairs { both.second < holes.size }
-  claim @merges_holes(placement)
-    == any both in pairs { is_drilled[both.first] and is_drilled[both.second] }
-
-  prove every i in 0..holes.size {
-    every j in 0..holes.size {
-      if @would_merge(holes[i], holes[j]) {
-        any both in pairs { both.is_at(min(i, j), max(i, j)) }
-      }
-    }
-  } by {
-    @merges_either_way(holes[i], holes[j])
-  }
-}
-
-// A placement keeps distances, so holes that would be apart on the bracket are apart on the plate.
-pub proof fn Job.keeps_holes_apart(self, placement: Placement, a: Hole, b: Hole) {
-  require @is_usable(placement), @bracket.holes.has(a), @bracket.holes.has(b)
-  claim if are_apart(a.center, b.center, a.diameter.units + b.diameter.units) {
-    @lines_up(placement, a) or @lines_up(placement, b) or @drills_apart(placement, a, b)
-  }
-
-  placement.keeps_distances(a.center, b.center)
-  prove @lines_up(placement, a) or @lines_up(placement, b) or not @would_merge(a, b)
-  scaling_keeps_order(
-    distance_squared(a.center, b.center),
-    square(@drilled_units(a) + @drilled_units(b)),
-    placement.denominator.value(),
-  )
-}
-
-proof fn scaling_keeps_order(distance: Int, diameters: Int, over: Int) {
-  require over > 0
-  claim if 4_000_000_000_000 * distance > diameters {
-    4_000_000_000_000 * (distance * square(over)) > diameters * square(over)
-  }
-}
