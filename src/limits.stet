@@ -1,10 +1,11 @@
 // Leaves out the placements that would drill where the plate can't take it, and counts them.
 import parallel
+import ./fit { Fit, is_right, is_usable, times_listed }
 import ./measures { Hole }
 import ./merging { are_apart, drills_apart, keeps_holes_apart }
 import ./placement { Placement }
 import ./rounded_spot { RoundedSpot }
-import ./search { Fit, Job, times_listed }
+import ./search { Job }
 import ./shapes { Shape }
 import ./wall { Drilling, NewHole }
 
@@ -97,7 +98,7 @@ fn new_holes(job: Job, placement: Placement) -> List<NewHole> {
 }
 
 fn reason_to_leave_out(job: Job, placement: Placement) -> Reason? {
-  proved require job.is_usable(placement)
+  proved require is_usable(job, placement)
   claim (result is some(:outline)) == not stays_on_plate(job, placement)
   claim (result is some(:no_drill))
     == (stays_on_plate(job, placement) and not avoids_areas(job, placement))
@@ -119,7 +120,7 @@ fn reason_to_leave_out(job: Job, placement: Placement) -> Reason? {
 }
 
 fn sift(job: Job, take fits: List<Fit>) -> Listing {
-  proved require every fit in fits { job.is_usable(fit.placement) }
+  proved require every fit in fits { is_usable(job, fit.placement) }
   claim result.divides(job, old fits)
 
   reasons = parallel.map(fits, fit => reason_to_leave_out(job, fit.placement))
@@ -139,10 +140,10 @@ fn sift(job: Job, take fits: List<Fit>) -> Listing {
 // Returns the fits that are within the limits, in the search's order.
 pub fn listing(job: Job) -> Listing {
   claim result.divides(job, job.fits())
-  claim every fit in result.fits { job.is_right(fit) and is_within_limits(job, fit.placement) }
+  claim every fit in result.fits { is_right(job, fit) and is_within_limits(job, fit.placement) }
   claim every wanted: Placement {
     times_listed(result.fits, wanted)
-      == if job.is_usable(wanted) and is_within_limits(job, wanted) { 1 } else { 0 }
+      == if is_usable(job, wanted) and is_within_limits(job, wanted) { 1 } else { 0 }
   }
 
   // No drill breaks into another new hole, unless the bracket has no metal between the two either.

@@ -1,6 +1,7 @@
 // Two holes that are apart in the bracket merge if an oversize makes them touch or overlap. A
 // placement may not drill both.
 import ./exact { Spot, compare_with_radius, distance_squared, square }
+import ./fit { is_usable }
 import ./measures { Hole, Point, grid_distance, steps_apart, units_per_radius }
 import ./pair_index { Pair }
 import ./placement { Placement }

@@ -1,5 +1,5 @@
 // The order of the list: the most matches first, then face up before flipped, and then by angle.
-import ./search { Fit }
+import ./fit { Fit }
 
 pub spec fn has_ties_in_order(fits: [Fit]) -> Bool {
   every i in 1..fits.size {

@@ -3,12 +3,13 @@
 import big { Integer }
 import parallel
 import ./exact { distance_squared, square, squared_distance }
+import ./fit { Fit, is_right, is_usable, match_count, times_listed }
 import ./hole_map { left_to_right }
 import ./measures {
   Allowance, Diameter, Hole, Point, has_distinct_centers, is_in_square, steps_apart,
   units_per_radius,
 }
-import ./merging { are_merging_pairs, merges_holes, merging_pairs, merging_pairs_decide }
+import ./merging { are_merging_pairs, merging_pairs, merging_pairs_decide }
 import ./pair_index { Pair, PairIndex, times_indexed }
 import ./pattern { Pattern }
 import ./placement { Placement, Side }
@@ -26,10 +27,6 @@ pub data Job {
   oversize: Allowance = 0,  // How much wider a new hole is drilled than the bracket's.
 }
 
-// A usable placement, and how many holes line up. There can be millions, so the landings aren't
-// kept, and are worked out again for the fits that are printed.
-pub data Fit { placement: Placement, matches: Size }
-
 pub spec fn Job.lines_up(self, placement: Placement, hole: Hole) -> Bool {
   opaque
   any other in @plate.holes() {
@@ -45,26 +42,6 @@ pub spec fn Job.is_clear(self, placement: Placement, hole: Hole) -> Bool {
   every other in @plate.holes() {
     not meets(placement.image(hole.center), @drilled_units(hole), other)
   }
-}
-
-pub spec fn Job.match_count(self, placement: Placement) -> Int {
-  @bracket.holes.count(hole => @lines_up(placement, hole))
-}
-
-// The spec's rule for listing a placement.
-pub spec fn Job.is_usable(self, placement: Placement) -> Bool {
-  opaque
-  @match_count(placement) >= 2
-    and not merges_holes(self, placement)
-    and every hole in @bracket.holes { @lines_up(placement, hole) or @is_clear(placement, hole) }
-}
-
-pub spec fn Job.is_right(self, fit: Fit) -> Bool {
-  @is_usable(fit.placement) and fit.matches == @match_count(fit.placement)
-}
-
-pub spec fn times_listed(fits: [Fit], placement: Placement) -> Int {
-  fits.count(fit => fit.placement.is_same_as(placement))
 }
 
 pub fn Job.drill_size(self, hole: Hole) -> Diameter {
@@ -106,8 +83,8 @@ fn Search.new(job: Job) -> Search {
 // suggests it, so to list it once, this only accepts it from its first two.
 fn Search.check(self, take placement: Placement, pair: Pair) -> Fit? {
   require pair.second < @job.bracket.holes.size
-  claim (result is not none) == (@job.is_usable(old placement) and @job.leads(old placement, pair))
-  claim if result is some(fit) { fit.placement == old placement and @job.is_right(fit) }
+  claim (result is not none) == (is_usable(@job, old placement) and @job.leads(old placement, pair))
+  claim if result is some(fit) { fit.placement == old placement and is_right(@job, fit) }
 
   var matches = 0, is_drilled = List<Bool>()
   for at, hole in @job.bracket.holes {
@@ -143,7 +120,7 @@ fn Search.check(self, take placement: Placement, pair: Pair) -> Fit? {
 
 // Tries the pair's first hole on p and its second on q, which are the same distance apart.
 fn Search.try_pair(self, side: Side, pair: Pair, p: Hole, q: Hole) -> Fit? {
-  claim if result is some(fit) { @job.is_right(fit) }
+  claim if result is some(fit) { is_right(@job, fit) }
   claim every wanted: Placement {
     (result is some(fit) and fit.placement.is_same_as(wanted))
       == (wanted.side == side and @job.comes_from(wanted, pair, p, q))
@@ -154,7 +131,7 @@ fn Search.try_pair(self, side: Side, pair: Pair, p: Hole, q: Hole) -> Fit? {
   if not are_compatible(b.diameter, q.diameter, @job.tolerance) { return none }
   suggested = Placement.joining(side, a.center, b.center, p.center, q.center)
   prove every wanted: Placement {
-    (suggested.is_same_as(wanted) and @job.is_usable(suggested) and @job.leads(suggested, pair))
+    (suggested.is_same_as(wanted) and is_usable(@job, suggested) and @job.leads(suggested, pair))
       == (wanted.side == side and @job.comes_from(wanted, pair, p, q))
   } by {
     @job.suggestion_stands_for(suggested, wanted, pair, p, q)
@@ -165,7 +142,7 @@ fn Search.try_pair(self, side: Side, pair: Pair, p: Hole, q: Hole) -> Fit? {
 
 // Returns the fits whose first two matches are on p and q.
 fn Search.fits_on(self, p: Hole, q: Hole) -> List<Fit> {
-  claim every fit in result { @job.is_right(fit) }
+  claim every fit in result { is_right(@job, fit) }
   claim every wanted: Placement {
     times_listed(result, wanted)
       == if @job.starts_on(wanted, p) and @job.goes_on_to(wanted, q) { 1 } else { 0 }
@@ -238,7 +215,7 @@ fn Search.partners(self, p: Hole) -> List<Hole> {
 
 // Returns the fits whose first match is on p.
 fn Search.fits_from(self, p: Hole) -> List<Fit> {
-  claim every fit in result { @job.is_right(fit) }
+  claim every fit in result { is_right(@job, fit) }
   claim every wanted: Placement {
     times_listed(result, wanted) == if @job.starts_on(wanted, p) { 1 } else { 0 }
   }
@@ -263,9 +240,9 @@ fn Search.fits_from(self, p: Hole) -> List<Fit> {
 
 // Returns every fit with two or more matches, most first. Ties go face up first, and then by angle.
 pub fn Job.fits(self) -> List<Fit> {
-  claim every fit in result { @is_right(fit) }
+  claim every fit in result { is_right(self, fit) }
   claim every wanted: Placement {
-    times_listed(result, wanted) == if @is_usable(wanted) { 1 } else { 0 }
+    times_listed(result, wanted) == if is_usable(self, wanted) { 1 } else { 0 }
   }
 
   claim every i in 1..result.size { result[i - 1].matches >= result[i].matches }
@@ -282,7 +259,7 @@ pub fn Job.fits(self) -> List<Fit> {
   }
 
   prove every wanted: Placement {
-    times_listed(fits, wanted) == if @is_usable(wanted) { 1 } else { 0 }
+    times_listed(fits, wanted) == if is_usable(self, wanted) { 1 } else { 0 }
   } by {
     @starts_on_one_hole(wanted)
   }

@@ -2,7 +2,7 @@ part of limits
 
 // With no wall, keeping clear of the plate's holes is the search's own rule.
 proof fn no_wall_needs_no_check(job: Job, placement: Placement) {
-  require job.is_usable(placement)
+  require is_usable(job, placement)
   claim if job.wall == 0 { keeps_walls_to_holes(job, placement) }
 
   prove every hole in job.bracket.holes {

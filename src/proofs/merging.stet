@@ -43,7 +43,7 @@ pub proof fn merging_pairs_decide(
 
 // A placement keeps distances, so holes that would be apart on the bracket are apart on the plate.
 pub proof fn keeps_holes_apart(job: Job, placement: Placement, a: Hole, b: Hole) {
-  require job.is_usable(placement), job.bracket.holes.has(a), job.bracket.holes.has(b)
+  require is_usable(job, placement), job.bracket.holes.has(a), job.bracket.holes.has(b)
   claim if are_apart(a.center, b.center, a.diameter.units + b.diameter.units) {
     job.lines_up(placement, a) or job.lines_up(placement, b) or drills_apart(job, placement, a, b)
   }

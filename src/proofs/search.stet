@@ -13,7 +13,7 @@ spec fn Job.leads(self, placement: Placement, pair: Pair) -> Bool {
 
 proof fn Job.a_leading_pair_is_two_matches(self, placement: Placement, pair: Pair) {
   require @leads(placement, pair)
-  claim @match_count(placement) >= 2
+  claim match_count(self, placement) >= 2
 
   holes = @bracket.holes
   prove @lines_up(placement, holes[pair.first]) and @lines_up(placement, holes[pair.second])
@@ -33,7 +33,7 @@ proof fn Job.first_two_matches(self, placement: Placement) {
   spec first = @first_match(placement)
   spec second = @second_match(placement)
 
-  require @is_usable(placement)
+  require is_usable(self, placement)
 
   claim 0 <= first < second < @bracket.holes.size
   claim every at in 0..=second {
@@ -54,7 +54,7 @@ spec fn Job.joins(self, placement: Placement, at: Int, other: Hole) -> Bool {
 
 spec fn Job.starts_on(self, placement: Placement, p: Hole) -> Bool {
   opaque
-  @is_usable(placement) and @joins(placement, @first_match(placement), p)
+  is_usable(self, placement) and @joins(placement, @first_match(placement), p)
 }
 
 spec fn Job.goes_on_to(self, placement: Placement, q: Hole) -> Bool {
@@ -86,7 +86,7 @@ pub proof fn Job.hole_fares_alike(self, one: Placement, other: Placement, hole: 
 
 proof fn Job.fares_alike(self, one: Placement, other: Placement, pair: Pair) {
   require one.is_same_as(other)
-  claim @is_usable(one) == @is_usable(other)
+  claim is_usable(self, one) == is_usable(self, other)
   claim @leads(one, pair) == @leads(other, pair)
 
   prove every hole in @bracket.holes {
@@ -108,14 +108,16 @@ proof fn Job.suggestion_stands_for(
   q: Hole,
 ) {
   require @joins(suggested, pair.first, p), @joins(suggested, pair.second, q)
-  claim (suggested.is_same_as(wanted) and @is_usable(suggested) and @leads(suggested, pair))
+  claim (suggested.is_same_as(wanted) and is_usable(self, suggested) and @leads(suggested, pair))
     == (wanted.side == suggested.side and @comes_from(wanted, pair, p, q))
 
   (a, b) = (@bracket.holes[pair.first], @bracket.holes[pair.second])
   if wanted.side == suggested.side and @comes_from(wanted, pair, p, q) {
     suggested.is_fixed_by(wanted, a.center, b.center, p.center, q.center)
     @fares_alike(suggested, wanted, pair)
-  } else if suggested.is_same_as(wanted) and @is_usable(suggested) and @leads(suggested, pair) {
+  } else if suggested.is_same_as(wanted)
+      and is_usable(self, suggested)
+      and @leads(suggested, pair) {
     @fares_alike(suggested, wanted, pair)
     suggested.lands_alike(wanted, a.center)
     judged_alike(suggested.image(a.center), wanted.image(a.center), a.diameter.units, p)
@@ -160,9 +162,10 @@ proof fn Job.joins_at_most_one(self, placement: Placement, at: Int, holes: [Hole
 }
 
 proof fn Job.starts_on_one_hole(self, wanted: Placement) {
-  claim @plate.holes().count(p => @starts_on(wanted, p)) == if @is_usable(wanted) { 1 } else { 0 }
+  claim @plate.holes().count(p => @starts_on(wanted, p))
+    == if is_usable(self, wanted) { 1 } else { 0 }
 
-  if @is_usable(wanted) {
+  if is_usable(self, wanted) {
     @joins_at_most_one(wanted, @first_match(wanted), @plate.holes())
   }
 }

@@ -2,7 +2,8 @@
 // every turn that has a rational cosine and sine, with every shift that puts two holes on holes.
 import big { Integer }
 import random
-import ../search { Fit, Job }
+import ../fit { Fit }
+import ../search { Job }
 import ./jobs { job_from_text }
 
 // Diameters are in tenths.
