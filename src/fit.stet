@@ -1,7 +1,7 @@
 // Which placements the search has to find. limits.stet may then leave some of them out.
+import ./job { Job }
 import ./merging { merges_holes }
 import ./placement { Placement }
-import ./search { Job }
 
 // A usable placement, and how many holes line up. There can be millions, so the landings aren't
 // kept, and are worked out again for the fits that are printed.

@@ -1,11 +1,12 @@
 // Leaves out the placements that would drill where the plate can't take it, and counts them.
 import parallel
 import ./fit { Fit, is_right, is_usable, times_listed }
+import ./job { Job }
 import ./measures { Hole }
 import ./merging { are_apart, drills_apart, keeps_holes_apart }
 import ./placement { Placement }
 import ./rounded_spot { RoundedSpot }
-import ./search { Job }
+import ./search { find_fits }
 import ./shapes { Shape }
 import ./wall { Drilling, NewHole }
 
@@ -139,7 +140,7 @@ fn sift(job: Job, take fits: List<Fit>) -> Listing {
 
 // Returns the fits that are within the limits, in the search's order.
 pub fn listing(job: Job) -> Listing {
-  claim result.divides(job, job.fits())
+  claim result.divides(job, find_fits(job))
   claim every fit in result.fits { is_right(job, fit) and is_within_limits(job, fit.placement) }
   claim every wanted: Placement {
     times_listed(result.fits, wanted)
@@ -162,10 +163,10 @@ pub fn listing(job: Job) -> Listing {
   }
 
   claim if job.plate.outline is none and job.plate.no_drill.is_empty() and job.wall == 0 {
-    result.fits == job.fits()
+    result.fits == find_fits(job)
   }
 
-  fits = job.fits()
+  fits = find_fits(job)
   prove every wanted: Placement {
     times_listed(fits.filter(fit => is_within_limits(job, fit.placement)), wanted)
       == if is_within_limits(job, wanted) { times_listed(fits, wanted) } else { 0 }

@@ -4,12 +4,12 @@
 import cli
 import io
 import system
+import ./job { Job }
 import ./limits { Listing, listing }
 import ./measures { Allowance, Length }
 import ./pattern { InvalidLine, Pattern }
 import ./plate { Plate }
 import ./report
-import ./search { Job }
 
 // Lists every way to lay a bracket on a plate so that two or more holes line up.
 // Each file has a line "X Y DIAMETER" for each hole. It may also have one "outline SHAPE"

@@ -2,10 +2,10 @@
 // placement may not drill both.
 import ./exact { Spot, compare_with_radius, distance_squared, square }
 import ./fit { is_usable }
+import ./job { Job }
 import ./measures { Hole, Point, grid_distance, steps_apart, units_per_radius }
 import ./pair_index { Pair }
 import ./placement { Placement }
-import ./search { Job }
 
 part proofs/merging
 

@@ -1,12 +1,12 @@
 // The text that tells the builder how to lay the bracket, and where to drill.
 import ./exact { Position, Spot }
 import ./fit { Fit }
+import ./job { Job }
 import ./limits { LeftOut }
 import ./measures { Diameter, Hole, Point }
 import ./numbers { fraction, rounded, says_exactly, says_nearly }
 import ./placement { Placement }
 import ./plate { is_match }
-import ./search { Job }
 
 part proofs/report
 

@@ -1,9 +1,10 @@
 import ./measures { Allowance }
+import ./search { find_fits }
 import ./testing/jobs { job_from_text }
 
 fn entries(bracket: Str, plate: Str, oversize: Allowance = 0) -> List<Text> {
   job = job_from_text(bracket, plate, oversize: oversize)
-  job.fits().map(fit => entry(1, fit, job))
+  find_fits(job).map(fit => entry(1, fit, job))
 }
 
 expect heading(0, 0) == "No placements.\n"

@@ -5,68 +5,18 @@ import parallel
 import ./exact { distance_squared, square, squared_distance }
 import ./fit { Fit, is_right, is_usable, match_count, times_listed }
 import ./hole_map { left_to_right }
+import ./job { Job }
 import ./measures {
   Allowance, Diameter, Hole, Point, has_distinct_centers, is_in_square, steps_apart,
   units_per_radius,
 }
 import ./merging { are_merging_pairs, merging_pairs, merging_pairs_decide }
 import ./pair_index { Pair, PairIndex, times_indexed }
-import ./pattern { Pattern }
 import ./placement { Placement, Side }
-import ./plate { Landing, PlacedHole, Plate, are_compatible, is_match, judged_alike, meets }
+import ./plate { are_compatible, is_match, judged_alike }
 import ./ranking { has_ties_in_order, rank }
-import ./rounded_spot { RoundedSpot }
 
 part proofs/search
-
-pub data Job {
-  bracket: Pattern,
-  plate: Plate,
-  tolerance: Allowance,     // How much two diameters may differ and still be compatible.
-  wall: Allowance = 0,      // The least metal to leave around a new hole.
-  oversize: Allowance = 0,  // How much wider a new hole is drilled than the bracket's.
-}
-
-pub spec fn Job.lines_up(self, placement: Placement, hole: Hole) -> Bool {
-  opaque
-  any other in @plate.holes() {
-    is_match(placement.image(hole.center), hole.diameter, @tolerance, other)
-  }
-}
-
-// The diameter that's drilled for one of the bracket's holes, in millionths.
-pub spec fn Job.drilled_units(self, hole: Hole) -> Int { hole.diameter.units + @oversize.units }
-
-pub spec fn Job.is_clear(self, placement: Placement, hole: Hole) -> Bool {
-  opaque
-  every other in @plate.holes() {
-    not meets(placement.image(hole.center), @drilled_units(hole), other)
-  }
-}
-
-pub fn Job.drill_size(self, hole: Hole) -> Diameter {
-  claim result.units == @drilled_units(hole)
-
-  hole.diameter + @oversize
-}
-
-// Returns what one of the bracket's holes lands on.
-pub fn Job.landing(self, placement: Placement, hole: Hole) -> Landing {
-  claim (result is :lines_up(_)) == @lines_up(placement, hole)
-  claim (result is :needs_drilling) == @is_clear(placement, hole)
-  claim if result is :lines_up(other) {
-    @plate.holes().has(other)
-      and is_match(placement.image(hole.center), hole.diameter, @tolerance, other)
-  }
-
-  placed = PlacedHole {
-    center: RoundedSpot(placement.place(hole.center)),
-    diameter: hole.diameter,
-    drill_size: @drill_size(hole),
-  }
-
-  @plate.landing(placed, @tolerance)
-}
 
 // A job, and what's worked out from its bracket before any placement is tried.
 type Search { job: read Job, index: PairIndex, merging_pairs: List<Pair> }
@@ -83,7 +33,8 @@ fn Search.new(job: Job) -> Search {
 // suggests it, so to list it once, this only accepts it from its first two.
 fn Search.check(self, take placement: Placement, pair: Pair) -> Fit? {
   require pair.second < @job.bracket.holes.size
-  claim (result is not none) == (is_usable(@job, old placement) and @job.leads(old placement, pair))
+  claim (result is not none)
+    == (is_usable(@job, old placement) and leads(@job, old placement, pair))
   claim if result is some(fit) { fit.placement == old placement and is_right(@job, fit) }
 
   var matches = 0, is_drilled = List<Bool>()
@@ -114,7 +65,7 @@ fn Search.check(self, take placement: Placement, pair: Pair) -> Fit? {
   proof merging_pairs_decide(@job, @merging_pairs, placement, is_drilled)
   if @merging_pairs.any(both => is_drilled[both.first] and is_drilled[both.second]) { return none }
 
-  proof @job.a_leading_pair_is_two_matches(placement, pair)
+  proof a_leading_pair_is_two_matches(@job, placement, pair)
   Fit { placement, matches }
 }
 
@@ -123,7 +74,7 @@ fn Search.try_pair(self, side: Side, pair: Pair, p: Hole, q: Hole) -> Fit? {
   claim if result is some(fit) { is_right(@job, fit) }
   claim every wanted: Placement {
     (result is some(fit) and fit.placement.is_same_as(wanted))
-      == (wanted.side == side and @job.comes_from(wanted, pair, p, q))
+      == (wanted.side == side and comes_from(@job, wanted, pair, p, q))
   }
 
   (a, b) = (@job.bracket.holes[pair.first], @job.bracket.holes[pair.second])
@@ -131,10 +82,10 @@ fn Search.try_pair(self, side: Side, pair: Pair, p: Hole, q: Hole) -> Fit? {
   if not are_compatible(b.diameter, q.diameter, @job.tolerance) { return none }
   suggested = Placement.joining(side, a.center, b.center, p.center, q.center)
   prove every wanted: Placement {
-    (suggested.is_same_as(wanted) and is_usable(@job, suggested) and @job.leads(suggested, pair))
-      == (wanted.side == side and @job.comes_from(wanted, pair, p, q))
+    (suggested.is_same_as(wanted) and is_usable(@job, suggested) and leads(@job, suggested, pair))
+      == (wanted.side == side and comes_from(@job, wanted, pair, p, q))
   } by {
-    @job.suggestion_stands_for(suggested, wanted, pair, p, q)
+    suggestion_stands_for(@job, suggested, wanted, pair, p, q)
   }
 
   @check(suggested, pair)
@@ -145,26 +96,28 @@ fn Search.fits_on(self, p: Hole, q: Hole) -> List<Fit> {
   claim every fit in result { is_right(@job, fit) }
   claim every wanted: Placement {
     times_listed(result, wanted)
-      == if @job.starts_on(wanted, p) and @job.goes_on_to(wanted, q) { 1 } else { 0 }
+      == if starts_on(@job, wanted, p) and goes_on_to(@job, wanted, q) { 1 } else { 0 }
   }
 
   var fits = List<Fit>()
   distance = squared_distance(p.center, q.center)
   prove every wanted: Placement {
-    if @job.starts_on(wanted, p) and @job.goes_on_to(wanted, q) {
-      times_indexed(@index.pairs, distance, @job.first_match(wanted), @job.second_match(wanted))
+    if starts_on(@job, wanted, p) and goes_on_to(@job, wanted, q) {
+      times_indexed(@index.pairs, distance, first_match(@job, wanted), second_match(@job, wanted))
         == 1
     }
   } by {
-    @job.is_offered(@index, wanted, p, q)
+    is_offered(@job, @index, wanted, p, q)
   }
 
   pairs = @index.pairs.get(distance) else return fits
   for at, pair in pairs {
     invariant every wanted: Placement {
       times_listed(fits, wanted)
-        == if @job.starts_on(wanted, p) and @job.goes_on_to(wanted, q) {
-          pairs[..at].count(seen => seen.is_at(@job.first_match(wanted), @job.second_match(wanted)))
+        == if starts_on(@job, wanted, p) and goes_on_to(@job, wanted, q) {
+          pairs[..at].count(
+            seen => seen.is_at(first_match(@job, wanted), second_match(@job, wanted))
+          )
         } else {
           0
         }
@@ -181,30 +134,30 @@ fn Search.fits_on(self, p: Hole, q: Hole) -> List<Fit> {
 // listed in this order.
 fn Search.partners(self, p: Hole) -> List<Hole> {
   claim every wanted: Placement {
-    if @job.starts_on(wanted, p) { result.count(q => @job.goes_on_to(wanted, q)) == 1 }
+    if starts_on(@job, wanted, p) { result.count(q => goes_on_to(@job, wanted, q)) == 1 }
   }
 
   nearby = @job.plate.holes_near(p.center, @index.span)
   prove every wanted: Placement {
-    if @job.starts_on(wanted, p) { nearby.count(q => @job.goes_on_to(wanted, q)) == 1 }
+    if starts_on(@job, wanted, p) { nearby.count(q => goes_on_to(@job, wanted, q)) == 1 }
   } by {
-    @job.goes_on_to_one_hole(@index, wanted, p, nearby)
+    goes_on_to_one_hole(@job, @index, wanted, p, nearby)
   }
 
   var partners = List<Hole>()
   for at, q in nearby {
     invariant every wanted: Placement {
-      if @job.starts_on(wanted, p) {
-        partners.count(seen => @job.goes_on_to(wanted, seen))
-          == nearby[..at].count(seen => @job.goes_on_to(wanted, seen))
+      if starts_on(@job, wanted, p) {
+        partners.count(seen => goes_on_to(@job, wanted, seen))
+          == nearby[..at].count(seen => goes_on_to(@job, wanted, seen))
       }
     }
 
     is_partner = @index.has_distance(p.center, q.center)
     prove every wanted: Placement {
-      if @job.starts_on(wanted, p) and @job.goes_on_to(wanted, q) { is_partner }
+      if starts_on(@job, wanted, p) and goes_on_to(@job, wanted, q) { is_partner }
     } by {
-      @job.is_offered(@index, wanted, p, q)
+      is_offered(@job, @index, wanted, p, q)
     }
 
     if is_partner { partners.push(q) }
@@ -217,7 +170,7 @@ fn Search.partners(self, p: Hole) -> List<Hole> {
 fn Search.fits_from(self, p: Hole) -> List<Fit> {
   claim every fit in result { is_right(@job, fit) }
   claim every wanted: Placement {
-    times_listed(result, wanted) == if @job.starts_on(wanted, p) { 1 } else { 0 }
+    times_listed(result, wanted) == if starts_on(@job, wanted, p) { 1 } else { 0 }
   }
 
   var fits = List<Fit>()
@@ -225,8 +178,8 @@ fn Search.fits_from(self, p: Hole) -> List<Fit> {
   for at, q in partners {
     invariant every wanted: Placement {
       times_listed(fits, wanted)
-        == if @job.starts_on(wanted, p) {
-          partners[..at].count(seen => @job.goes_on_to(wanted, seen))
+        == if starts_on(@job, wanted, p) {
+          partners[..at].count(seen => goes_on_to(@job, wanted, seen))
         } else {
           0
         }
@@ -239,29 +192,29 @@ fn Search.fits_from(self, p: Hole) -> List<Fit> {
 }
 
 // Returns every fit with two or more matches, most first. Ties go face up first, and then by angle.
-pub fn Job.fits(self) -> List<Fit> {
-  claim every fit in result { is_right(self, fit) }
+pub fn find_fits(job: Job) -> List<Fit> {
+  claim every fit in result { is_right(job, fit) }
   claim every wanted: Placement {
-    times_listed(result, wanted) == if is_usable(self, wanted) { 1 } else { 0 }
+    times_listed(result, wanted) == if is_usable(job, wanted) { 1 } else { 0 }
   }
 
   claim every i in 1..result.size { result[i - 1].matches >= result[i].matches }
   claim has_ties_in_order(result)
 
-  search = Search(self)
+  search = Search(job)
   var fits = List<Fit>()
-  for at, found in take parallel.map(@plate.holes(), p => search.fits_from(p)) {
+  for at, found in take parallel.map(job.plate.holes(), p => search.fits_from(p)) {
     invariant every wanted: Placement {
-      times_listed(fits, wanted) == @plate.holes()[..at].count(p => @starts_on(wanted, p))
+      times_listed(fits, wanted) == job.plate.holes()[..at].count(p => starts_on(job, wanted, p))
     }
 
     fits.append(found)
   }
 
   prove every wanted: Placement {
-    times_listed(fits, wanted) == if is_usable(self, wanted) { 1 } else { 0 }
+    times_listed(fits, wanted) == if is_usable(job, wanted) { 1 } else { 0 }
   } by {
-    @starts_on_one_hole(wanted)
+    starts_on_one_hole(job, wanted)
   }
 
   rank(edit fits)

@@ -1,7 +1,7 @@
 import ./testing/jobs { job_from_text }
 
 fn counts(bracket: Str, plate: Str) -> List<Int> {
-  job_from_text(bracket, plate).fits().map(fit => fit.matches)
+  find_fits(job_from_text(bracket, plate)).map(fit => fit.matches)
 }
 
 const triangle = "0 0 2\n30 0 2\n0 40 2"
@@ -20,7 +20,7 @@ test "a full match is listed once, ahead of the partial ones" {
 }
 
 test "a mirror image only matches in full when it's flipped" {
-  best = job_from_text(triangle, "0 0 2\n-30 0 2\n0 40 2").fits()[0]
+  best = find_fits(job_from_text(triangle, "0 0 2\n-30 0 2\n0 40 2"))[0]
   expect best.matches == 3 and best.placement.side == :flipped
 }
 
@@ -30,8 +30,8 @@ test "a square is listed for each of its eight ways round" {
 }
 
 test "sizes decide which way round a pair goes" {
-  expect job_from_text("0 0 2\n50 0 3", "0 0 2\n50 0 3").fits().size == 2
-  expect job_from_text("0 0 2\n50 0 3", "0 0 2\n50 0 3", tolerance: 1).fits().size == 4
+  expect find_fits(job_from_text("0 0 2\n50 0 3", "0 0 2\n50 0 3")).size == 2
+  expect find_fits(job_from_text("0 0 2\n50 0 3", "0 0 2\n50 0 3", tolerance: 1)).size == 4
 }
 
 test "a placement is rejected if its new hole is on or near an existing one" {

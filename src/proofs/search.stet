@@ -5,120 +5,105 @@ part of search
 // suggest is the same one. Any other pair that suggests it is turned away by the check.
 
 // The pair is the first two of the bracket's holes that line up.
-spec fn Job.leads(self, placement: Placement, pair: Pair) -> Bool {
-  pair.second < @bracket.holes.size and every at in 0..=pair.second {
-    @lines_up(placement, @bracket.holes[at]) == (at == pair.first or at == pair.second)
+spec fn leads(job: Job, placement: Placement, pair: Pair) -> Bool {
+  pair.second < job.bracket.holes.size and every at in 0..=pair.second {
+    job.lines_up(placement, job.bracket.holes[at]) == (at == pair.first or at == pair.second)
   }
 }
 
-proof fn Job.a_leading_pair_is_two_matches(self, placement: Placement, pair: Pair) {
-  require @leads(placement, pair)
-  claim match_count(self, placement) >= 2
+proof fn a_leading_pair_is_two_matches(job: Job, placement: Placement, pair: Pair) {
+  require leads(job, placement, pair)
+  claim match_count(job, placement) >= 2
 
-  holes = @bracket.holes
-  prove @lines_up(placement, holes[pair.first]) and @lines_up(placement, holes[pair.second])
+  holes = job.bracket.holes
+  prove job.lines_up(placement, holes[pair.first]) and job.lines_up(placement, holes[pair.second])
 }
 
 // The positions of the first two holes that line up. They mean nothing if fewer than two do.
-spec fn Job.first_match(self, placement: Placement) -> Int {
-  @bracket.holes.find_where(hole => @lines_up(placement, hole)) else 0
+spec fn first_match(job: Job, placement: Placement) -> Int {
+  job.bracket.holes.find_where(hole => job.lines_up(placement, hole)) else 0
 }
 
-spec fn Job.second_match(self, placement: Placement) -> Int {
-  after = min(@first_match(placement) + 1, @bracket.holes.size)
-  after + (@bracket.holes[after..].find_where(hole => @lines_up(placement, hole)) else 0)
+spec fn second_match(job: Job, placement: Placement) -> Int {
+  after = min(first_match(job, placement) + 1, job.bracket.holes.size)
+  after + (job.bracket.holes[after..].find_where(hole => job.lines_up(placement, hole)) else 0)
 }
 
-proof fn Job.first_two_matches(self, placement: Placement) {
-  spec first = @first_match(placement)
-  spec second = @second_match(placement)
+proof fn first_two_matches(job: Job, placement: Placement) {
+  spec first = first_match(job, placement)
+  spec second = second_match(job, placement)
 
-  require is_usable(self, placement)
+  require is_usable(job, placement)
 
-  claim 0 <= first < second < @bracket.holes.size
+  claim 0 <= first < second < job.bracket.holes.size
   claim every at in 0..=second {
-    @lines_up(placement, @bracket.holes[at]) == (at == first or at == second)
+    job.lines_up(placement, job.bracket.holes[at]) == (at == first or at == second)
   }
 }
 
 // The bracket's hole at this position lines up with that one of the plate's.
-spec fn Job.joins(self, placement: Placement, at: Int, other: Hole) -> Bool {
-  0 <= at < @bracket.holes.size
+spec fn joins(job: Job, placement: Placement, at: Int, other: Hole) -> Bool {
+  0 <= at < job.bracket.holes.size
     and is_match(
-      placement.image(@bracket.holes[at].center),
-      @bracket.holes[at].diameter,
-      @tolerance,
+      placement.image(job.bracket.holes[at].center),
+      job.bracket.holes[at].diameter,
+      job.tolerance,
       other,
     )
 }
 
-spec fn Job.starts_on(self, placement: Placement, p: Hole) -> Bool {
+spec fn starts_on(job: Job, placement: Placement, p: Hole) -> Bool {
   opaque
-  is_usable(self, placement) and @joins(placement, @first_match(placement), p)
+  is_usable(job, placement) and joins(job, placement, first_match(job, placement), p)
 }
 
-spec fn Job.goes_on_to(self, placement: Placement, q: Hole) -> Bool {
+spec fn goes_on_to(job: Job, placement: Placement, q: Hole) -> Bool {
   opaque
-  @joins(placement, @second_match(placement), q)
+  joins(job, placement, second_match(job, placement), q)
 }
 
 // Trying this pair on p and q is the one step of the search that should find the placement.
-spec fn Job.comes_from(self, placement: Placement, pair: Pair, p: Hole, q: Hole) -> Bool {
-  @starts_on(placement, p)
-    and @goes_on_to(placement, q)
-    and pair.is_at(@first_match(placement), @second_match(placement))
+spec fn comes_from(job: Job, placement: Placement, pair: Pair, p: Hole, q: Hole) -> Bool {
+  starts_on(job, placement, p)
+    and goes_on_to(job, placement, q)
+    and pair.is_at(first_match(job, placement), second_match(job, placement))
 }
 
-pub proof fn Job.hole_fares_alike(self, one: Placement, other: Placement, hole: Hole) {
+proof fn fares_alike(job: Job, one: Placement, other: Placement, pair: Pair) {
   require one.is_same_as(other)
-  claim @lines_up(one, hole) == @lines_up(other, hole)
-  claim @is_clear(one, hole) == @is_clear(other, hole)
+  claim is_usable(job, one) == is_usable(job, other)
+  claim leads(job, one, pair) == leads(job, other, pair)
 
-  one.lands_alike(other, hole.center)
-  (a, b) = (one.image(hole.center), other.image(hole.center))
-  prove every target in @plate.holes() {
-    a.is_on(target.center) == b.is_on(target.center)
-      and meets(a, @drilled_units(hole), target) == meets(b, @drilled_units(hole), target)
+  prove every hole in job.bracket.holes {
+    job.lines_up(one, hole) == job.lines_up(other, hole)
+      and job.is_clear(one, hole) == job.is_clear(other, hole)
   } by {
-    judged_alike(a, b, @drilled_units(hole), target)
-  }
-}
-
-proof fn Job.fares_alike(self, one: Placement, other: Placement, pair: Pair) {
-  require one.is_same_as(other)
-  claim is_usable(self, one) == is_usable(self, other)
-  claim @leads(one, pair) == @leads(other, pair)
-
-  prove every hole in @bracket.holes {
-    @lines_up(one, hole) == @lines_up(other, hole)
-      and @is_clear(one, hole) == @is_clear(other, hole)
-  } by {
-    @hole_fares_alike(one, other, hole)
+    job.hole_fares_alike(one, other, hole)
   }
 }
 
 // The placement that a pair suggests passes the check, and is the wanted one, just when the wanted
 // one comes from that pair.
-proof fn Job.suggestion_stands_for(
-  self,
+proof fn suggestion_stands_for(
+  job: Job,
   suggested: Placement,
   wanted: Placement,
   pair: Pair,
   p: Hole,
   q: Hole,
 ) {
-  require @joins(suggested, pair.first, p), @joins(suggested, pair.second, q)
-  claim (suggested.is_same_as(wanted) and is_usable(self, suggested) and @leads(suggested, pair))
-    == (wanted.side == suggested.side and @comes_from(wanted, pair, p, q))
+  require joins(job, suggested, pair.first, p), joins(job, suggested, pair.second, q)
+  claim (suggested.is_same_as(wanted) and is_usable(job, suggested) and leads(job, suggested, pair))
+    == (wanted.side == suggested.side and comes_from(job, wanted, pair, p, q))
 
-  (a, b) = (@bracket.holes[pair.first], @bracket.holes[pair.second])
-  if wanted.side == suggested.side and @comes_from(wanted, pair, p, q) {
+  (a, b) = (job.bracket.holes[pair.first], job.bracket.holes[pair.second])
+  if wanted.side == suggested.side and comes_from(job, wanted, pair, p, q) {
     suggested.is_fixed_by(wanted, a.center, b.center, p.center, q.center)
-    @fares_alike(suggested, wanted, pair)
+    fares_alike(job, suggested, wanted, pair)
   } else if suggested.is_same_as(wanted)
-      and is_usable(self, suggested)
-      and @leads(suggested, pair) {
-    @fares_alike(suggested, wanted, pair)
+      and is_usable(job, suggested)
+      and leads(job, suggested, pair) {
+    fares_alike(job, suggested, wanted, pair)
     suggested.lands_alike(wanted, a.center)
     judged_alike(suggested.image(a.center), wanted.image(a.center), a.diameter.units, p)
     judged_alike(suggested.image(b.center), wanted.image(b.center), b.diameter.units, q)
@@ -131,18 +116,20 @@ proof fn axis_within_steps(x: Int, y: Int, across: Int, up: Int) {
 }
 
 // The index offers the wanted placement's first two matches, once, for the holes that they're on.
-proof fn Job.is_offered(self, index: PairIndex, wanted: Placement, p: Hole, q: Hole) {
-  require index.covers(@bracket.holes), @starts_on(wanted, p), @goes_on_to(wanted, q)
+proof fn is_offered(job: Job, index: PairIndex, wanted: Placement, p: Hole, q: Hole) {
+  require index.covers(job.bracket.holes), starts_on(job, wanted, p), goes_on_to(job, wanted, q)
   claim -index.span <= p.center.x - q.center.x <= index.span
   claim -index.span <= p.center.y - q.center.y <= index.span
   claim every key: Integer {
     if key.value() == distance_squared(p.center, q.center) {
-      times_indexed(index.pairs, key, @first_match(wanted), @second_match(wanted)) == 1
+      times_indexed(index.pairs, key, first_match(job, wanted), second_match(job, wanted)) == 1
     }
   }
 
-  (a, b) =
-    (@bracket.holes[@first_match(wanted)].center, @bracket.holes[@second_match(wanted)].center)
+  (a, b) = (
+    job.bracket.holes[first_match(job, wanted)].center,
+    job.bracket.holes[second_match(job, wanted)].center,
+  )
   wanted.joins_equal_distances(a, b, p.center, q.center)
   (across, up) = (max(a.x - b.x, b.x - a.x), max(a.y - b.y, b.y - a.y))
   prove square(across) == square(a.x - b.x) and square(up) == square(a.y - b.y)
@@ -151,46 +138,46 @@ proof fn Job.is_offered(self, index: PairIndex, wanted: Placement, p: Hole, q: H
 }
 
 // A hole of the bracket lines up with at most one hole in a list that has no center twice.
-proof fn Job.joins_at_most_one(self, placement: Placement, at: Int, holes: [Hole]) {
+proof fn joins_at_most_one(job: Job, placement: Placement, at: Int, holes: [Hole]) {
   require has_distinct_centers(holes)
-  claim holes.count(hole => @joins(placement, at, hole)) <= 1
+  claim holes.count(hole => joins(job, placement, at, hole)) <= 1
 
   if holes.last() is some(last) {
     before = holes[..holes.size - 1]
-    @joins_at_most_one(placement, at, before)
+    joins_at_most_one(job, placement, at, before)
   }
 }
 
-proof fn Job.starts_on_one_hole(self, wanted: Placement) {
-  claim @plate.holes().count(p => @starts_on(wanted, p))
-    == if is_usable(self, wanted) { 1 } else { 0 }
+proof fn starts_on_one_hole(job: Job, wanted: Placement) {
+  claim job.plate.holes().count(p => starts_on(job, wanted, p))
+    == if is_usable(job, wanted) { 1 } else { 0 }
 
-  if is_usable(self, wanted) {
-    @joins_at_most_one(wanted, @first_match(wanted), @plate.holes())
+  if is_usable(job, wanted) {
+    joins_at_most_one(job, wanted, first_match(job, wanted), job.plate.holes())
   }
 }
 
-proof fn Job.goes_on_to_one_hole(
-  self,
+proof fn goes_on_to_one_hole(
+  job: Job,
   index: PairIndex,
   wanted: Placement,
   p: Hole,
   nearby: [Hole],
 ) {
-  require index.covers(@bracket.holes), @starts_on(wanted, p), has_distinct_centers(nearby)
-  require every q in @plate.holes() {
+  require index.covers(job.bracket.holes), starts_on(job, wanted, p), has_distinct_centers(nearby)
+  require every q in job.plate.holes() {
     if is_in_square(q.center, p.center.x, p.center.y, index.span) { nearby.has(q) }
   }
 
-  claim nearby.count(q => @goes_on_to(wanted, q)) == 1
+  claim nearby.count(q => goes_on_to(job, wanted, q)) == 1
 
-  @first_two_matches(wanted)
-  prove any q in @plate.holes() { @goes_on_to(wanted, q) }
-  prove every q in @plate.holes() {
-    if @goes_on_to(wanted, q) { nearby.has(q) }
+  first_two_matches(job, wanted)
+  prove any q in job.plate.holes() { goes_on_to(job, wanted, q) }
+  prove every q in job.plate.holes() {
+    if goes_on_to(job, wanted, q) { nearby.has(q) }
   } by {
-    @is_offered(index, wanted, p, q)
+    is_offered(job, index, wanted, p, q)
   }
 
-  @joins_at_most_one(wanted, @second_match(wanted), nearby)
+  joins_at_most_one(job, wanted, second_match(job, wanted), nearby)
 }

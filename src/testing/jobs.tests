@@ -1,7 +1,7 @@
+import ../job { Job }
 import ../measures { Allowance }
 import ../pattern { Pattern }
 import ../plate { Plate }
-import ../search { Job }
 
 // Makes a job from the text of its two files.
 pub fn job_from_text(

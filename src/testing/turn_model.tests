@@ -3,7 +3,8 @@
 import big { Integer }
 import random
 import ../fit { Fit }
-import ../search { Job }
+import ../job { Job }
+import ../search { find_fits }
 import ./jobs { job_from_text }
 
 // Diameters are in tenths.
@@ -135,7 +136,7 @@ fn compare_with_model(seed: u64, reach: Reach, most_in_bracket: Int, most_in_pla
     file_text(plate),
     tolerance: if is_tolerant { 0.2 } else { 0 },
   )
-  answers = job.fits().map(fit => answer(fit, job))
+  answers = find_fits(job).map(fit => answer(fit, job))
   expected = model(bracket, plate, if is_tolerant { 2 } else { 0 }, reach)
   expect Set.of(answers) == expected
   expect answers.size == expected.size
