@@ -1,5 +1,5 @@
 // Finds the holes that are near a point, without looking at all of them.
-import ./measures { Hole, has_distinct_centers, is_in_square }
+import ./measures { Hole, has_distinct_centers, is_in_square, left_to_right }
 
 type Axis = x | y
 
@@ -26,18 +26,11 @@ pub type HoleMap {
   claim Axis.x.orders(@holes) and Axis.y.orders(@bottom_to_top)
   claim is_permutation(@bottom_to_top, @holes)
 
-// Holes with the same x go from bottom to top.
-pub fn left_to_right(holes: [Hole]) -> List<Hole> {
-  claim is_permutation(result, holes) and Axis.x.orders(result)
-
-  holes.sorted_by(hole => (hole.center.x, hole.center.y))
-}
-
 pub fn HoleMap.new(holes: [Hole]) -> HoleMap {
   claim is_permutation(result.holes, holes)
 
   HoleMap {
-    holes: left_to_right(holes),
+    holes: holes.sorted_by(left_to_right),
     bottom_to_top: holes.sorted_by(hole => hole.center.y),
     short: 2 * holes.size.isqrt(),  // This is two columns of a square grid.
   }

@@ -30,6 +30,9 @@ pub data Circle { center: Point, diameter: Diameter }
 // A circle that's cut out of a part. A round outline or no-drill area is just a Circle.
 pub type Hole = Circle
 
+// A key for sorting holes. Those with the same x go from bottom to top.
+pub fn left_to_right(hole: Hole) -> (Int, Int) { (hole.center.x, hole.center.y) }
+
 pub spec fn has_distinct_centers(holes: [Hole]) -> Bool {
   every i in 0..holes.size {
     every j in 0..i { holes[i].center != holes[j].center }

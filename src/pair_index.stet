@@ -60,9 +60,8 @@ pub fn PairIndex.new(holes: [Hole]) -> PairIndex {
   PairIndex { pairs, span }
 }
 
-// Returns true if some pair of the bracket's holes is as far apart as p and q.
-pub fn PairIndex.has_distance(self, p: Point, q: Point) -> Bool {
-  (i128(q.x) - p.x).abs() <= @span
-    and (i128(q.y) - p.y).abs() <= @span
-    and @pairs.has(squared_distance(p, q))
+// Returns the pairs of the bracket's holes that are as far apart as p and q.
+pub fn PairIndex.pairs_for(self, p: Point, q: Point) -> [Pair] {
+  if (i128(q.x) - p.x).abs() > @span or (i128(q.y) - p.y).abs() > @span { return [] }
+  @pairs.get(squared_distance(p, q)) else []
 }

@@ -2,14 +2,10 @@
 // of the bracket's holes on every pair of the plate's that's the same distance apart.
 import big { Integer }
 import parallel
-import ./exact { distance_squared, square, squared_distance }
+import ./exact { distance_squared, square }
 import ./fit { Fit, is_right, is_usable, match_count, times_listed }
-import ./hole_map { left_to_right }
 import ./job { Job }
-import ./measures {
-  Allowance, Diameter, Hole, Point, has_distinct_centers, is_in_square, steps_apart,
-  units_per_radius,
-}
+import ./measures { Hole, has_distinct_centers, is_in_square, left_to_right, steps_apart }
 import ./merging { are_merging_pairs, merging_pairs, merging_pairs_decide }
 import ./pair_index { Pair, PairIndex, times_indexed }
 import ./placement { Placement, Side }
@@ -91,50 +87,43 @@ fn Search.try_pair(self, side: Side, pair: Pair, p: Hole, q: Hole) -> Fit? {
   @check(suggested, pair)
 }
 
-// Returns the fits whose first two matches are on p and q.
-fn Search.fits_on(self, p: Hole, q: Hole) -> List<Fit> {
+// A plate hole that a second match could be on, and the bracket's pairs that would reach it.
+data Partner { hole: Hole, pairs: [Pair] }
+
+// Returns the fits whose first match is on p, and whose second is on the partner.
+fn Search.fits_on(self, p: Hole, partner: Partner) -> List<Fit> {
+  proved require offers_its_pairs(@job, p, partner)
   claim every fit in result { is_right(@job, fit) }
   claim every wanted: Placement {
     times_listed(result, wanted)
-      == if starts_on(@job, wanted, p) and goes_on_to(@job, wanted, q) { 1 } else { 0 }
+      == if starts_on(@job, wanted, p) and goes_on_to(@job, wanted, partner.hole) { 1 } else { 0 }
   }
 
   var fits = List<Fit>()
-  distance = squared_distance(p.center, q.center)
-  prove every wanted: Placement {
-    if starts_on(@job, wanted, p) and goes_on_to(@job, wanted, q) {
-      times_indexed(@index.pairs, distance, first_match(@job, wanted), second_match(@job, wanted))
-        == 1
-    }
-  } by {
-    is_offered(@job, @index, wanted, p, q)
-  }
-
-  pairs = @index.pairs.get(distance) else return fits
-  for at, pair in pairs {
+  for at, pair in partner.pairs {
     invariant every wanted: Placement {
       times_listed(fits, wanted)
-        == if starts_on(@job, wanted, p) and goes_on_to(@job, wanted, q) {
-          pairs[..at].count(
-            seen => seen.is_at(first_match(@job, wanted), second_match(@job, wanted))
-          )
+        == if starts_on(@job, wanted, p) and goes_on_to(@job, wanted, partner.hole) {
+          times_offered(@job, partner.pairs[..at], wanted)
         } else {
           0
         }
     }
 
-    if @try_pair(:face_up, pair, p, q) is some(fit) { fits.push(fit) }
-    if @try_pair(:flipped, pair, p, q) is some(fit) { fits.push(fit) }
+    if @try_pair(:face_up, pair, p, partner.hole) is some(fit) { fits.push(fit) }
+    if @try_pair(:flipped, pair, p, partner.hole) is some(fit) { fits.push(fit) }
   }
 
   fits
 }
 
-// Returns the holes that a second match could be on, if the first is on p. Placements that tie are
-// listed in this order.
-fn Search.partners(self, p: Hole) -> List<Hole> {
+// Returns the partners of a first match that's on p. Placements that tie are listed in this order.
+fn Search.partners(self, p: Hole) -> List<Partner> {
+  claim every partner in result { offers_its_pairs(@job, p, partner) }
   claim every wanted: Placement {
-    if starts_on(@job, wanted, p) { result.count(q => goes_on_to(@job, wanted, q)) == 1 }
+    if starts_on(@job, wanted, p) {
+      result.count(partner => goes_on_to(@job, wanted, partner.hole)) == 1
+    }
   }
 
   nearby = @job.plate.holes_near(p.center, @index.span)
@@ -144,26 +133,29 @@ fn Search.partners(self, p: Hole) -> List<Hole> {
     goes_on_to_one_hole(@job, @index, wanted, p, nearby)
   }
 
-  var partners = List<Hole>()
+  var partners = List<Partner>()
   for at, q in nearby {
     invariant every wanted: Placement {
       if starts_on(@job, wanted, p) {
-        partners.count(seen => goes_on_to(@job, wanted, seen))
+        partners.count(seen => goes_on_to(@job, wanted, seen.hole))
           == nearby[..at].count(seen => goes_on_to(@job, wanted, seen))
       }
     }
 
-    is_partner = @index.has_distance(p.center, q.center)
+    pairs = @index.pairs_for(p.center, q.center)
     prove every wanted: Placement {
-      if starts_on(@job, wanted, p) and goes_on_to(@job, wanted, q) { is_partner }
+      if starts_on(@job, wanted, p) and goes_on_to(@job, wanted, q) {
+        times_offered(@job, pairs, wanted) == 1
+      }
     } by {
       is_offered(@job, @index, wanted, p, q)
     }
 
-    if is_partner { partners.push(q) }
+    if not pairs.is_empty() { partners.push(Partner { hole: q, pairs }) }
   }
 
-  left_to_right(partners)
+  partners.sort_by(partner => left_to_right(partner.hole))
+  partners
 }
 
 // Returns the fits whose first match is on p.
@@ -175,17 +167,17 @@ fn Search.fits_from(self, p: Hole) -> List<Fit> {
 
   var fits = List<Fit>()
   partners = @partners(p)
-  for at, q in partners {
+  for at, partner in partners {
     invariant every wanted: Placement {
       times_listed(fits, wanted)
         == if starts_on(@job, wanted, p) {
-          partners[..at].count(seen => goes_on_to(@job, wanted, seen))
+          partners[..at].count(seen => goes_on_to(@job, wanted, seen.hole))
         } else {
           0
         }
     }
 
-    fits.append(@fits_on(p, q))
+    fits.append(@fits_on(p, partner))
   }
 
   fits

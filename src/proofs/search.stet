@@ -110,6 +110,21 @@ proof fn suggestion_stands_for(
   }
 }
 
+// How many of these pairs are the placement's first two matches.
+spec fn times_offered(job: Job, pairs: [Pair], placement: Placement) -> Int {
+  pairs.count(pair => pair.is_at(first_match(job, placement), second_match(job, placement)))
+}
+
+// Each placement that starts on p and goes on to the partner has its pair there, just once.
+spec fn offers_its_pairs(job: Job, p: Hole, partner: Partner) -> Bool {
+  opaque
+  every wanted: Placement {
+    if starts_on(job, wanted, p) and goes_on_to(job, wanted, partner.hole) {
+      times_offered(job, partner.pairs, wanted) == 1
+    }
+  }
+}
+
 proof fn axis_within_steps(x: Int, y: Int, across: Int, up: Int) {
   require across >= 0, up >= 0, square(x) + square(y) == square(across) + square(up)
   claim -(across + up) <= x <= across + up
