@@ -4,7 +4,7 @@
 import cli
 import io
 import system
-import ./job { Job }
+import ./job { Job, OversizeTooLarge }
 import ./limits { Listing, listing }
 import ./measures { Allowance, Length }
 import ./pattern { InvalidLine, Pattern }
@@ -73,12 +73,16 @@ fn is_one_pipe(options: Options) -> Bool {
   }
 }
 
-// Each size to drill has to be one that a file could hold.
-fn check_oversize(bracket: Pattern, oversize: Allowance) {
-  claim fails
-    == any hole in bracket.holes { hole.diameter.units + oversize.units > Int.max_value() }
-
-  if bracket.holes.any(hole => hole.diameter.units.checked_add(oversize.units) is none) {
+fn read_job(options: Options) -> Job {
+  bracket = read_pattern(options.bracket)
+  plate = Plate.new(if is_one_pipe(options) { bracket } else { read_pattern(options.plate) })
+  Job(
+    bracket,
+    plate,
+    tolerance: options.tolerance.length,
+    wall: options.wall.length,
+    oversize: options.oversize.length,
+  ) catch OversizeTooLarge {} {
     fail Failure.bad_input(
       "--oversize: adding it to a hole of the bracket gives too large a diameter"
     )
@@ -87,17 +91,7 @@ fn check_oversize(bracket: Pattern, oversize: Allowance) {
 
 // Returns true if there's a placement.
 fn run(options: Options) -> Bool {
-  bracket = read_pattern(options.bracket)
-  plate = Plate.new(if is_one_pipe(options) { bracket } else { read_pattern(options.plate) })
-  check_oversize(bracket, options.oversize.length)
-  job = Job {
-    bracket,
-    plate,
-    tolerance: options.tolerance.length,
-    wall: options.wall.length,
-    oversize: options.oversize.length,
-  }
-
+  job = read_job(options)
   Listing { fits, left_out } = listing(job)
   shown = fits.first_items(options.top else fits.size)
   io.with_stdout(add => {

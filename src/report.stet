@@ -50,6 +50,7 @@ fn diameter_text(diameter: Diameter) -> Text { diameter.text().without_trailing_
 // Says what to do about one of the bracket's holes.
 fn instruction(job: Job, placement: Placement, hole: Hole) -> Text {
   spec at = placement.image(hole.center)
+  proved require job.bracket.holes.has(hole)
   claim if job.lines_up(placement, hole) {
     any partner in job.plate.holes() {
       is_match(at, hole.diameter, job.tolerance, partner)

@@ -11,11 +11,5 @@ pub fn job_from_text(
   wall: Allowance = 0,
   oversize: Allowance = 0,
 ) -> Job {
-  Job {
-    bracket: Pattern.parse(bracket),
-    plate: Plate(Pattern.parse(plate)),
-    tolerance,
-    wall,
-    oversize,
-  }
+  Job(Pattern.parse(bracket), Plate(Pattern.parse(plate)), tolerance, wall, oversize)
 }
