@@ -5,7 +5,6 @@ import ./job { Job }
 import ./measures { Hole }
 import ./merging { are_apart, drills_apart, keeps_holes_apart }
 import ./placement { Placement }
-import ./rounded_spot { RoundedSpot }
 import ./search { find_fits }
 import ./shapes { Shape }
 import ./wall { Drilling, NewHole }
@@ -91,8 +90,7 @@ fn new_holes(job: Job, placement: Placement) -> List<NewHole> {
   var holes = List<NewHole>()
   for hole in job.bracket.holes {
     if job.landing(placement, hole) is :lines_up(_) { continue }
-    center = RoundedSpot(placement.place(hole.center))
-    holes.push(NewHole { center, diameter: job.drill_size(hole), wall: job.wall })
+    holes.push(NewHole(placement.place(hole.center), job.drill_size(hole), job.wall))
   }
 
   holes

@@ -85,7 +85,7 @@ pub fn Polygon.surrounds(self, hole: NewHole) -> Bool {
 pub fn Polygon.is_clear_of(self, hole: NewHole) -> Bool {
   claim result == (not @is_around(hole.center.position()) and @is_spared_by(hole.drilling()))
 
-  proof @far_holes_are_clear(hole, hole.reach_to(0))
+  proof @far_holes_are_clear(hole, hole.reach)
   if @bounds.is_far_from(hole) { return true }
   not @encloses(hole.center) and @sides.all(side => side.is_clear_of(hole))
 }

@@ -44,11 +44,10 @@ pub spec fn Bounds.is_beyond(self, x: Int, y: Int, far: Int) -> Bool {
 
 // Returns true if the hole is so far away that it's clear of everything in the rectangle.
 pub fn Bounds.is_far_from(self, hole: NewHole) -> Bool {
-  reach = hole.reach_to(0)
-  @right + reach < hole.center.x
-    or @left - reach > hole.center.x
-    or @top + reach < hole.center.y
-    or @bottom - reach > hole.center.y
+  @right + hole.reach < hole.center.x
+    or @left - hole.reach > hole.center.x
+    or @top + hole.reach < hole.center.y
+    or @bottom - hole.reach > hole.center.y
 }
 
 pub data Segment { from: Point, to: Point }
@@ -181,9 +180,9 @@ pub fn Segment.is_clear_of(self, hole: NewHole) -> Bool {
   claim result == @is_spared_by(hole.drilling())
 
   proof @the_nearest_point_decides(hole.drilling())
-  proof @is_spared_beyond(@bounds(), hole, hole.reach_to(0))
-  proof @is_spared_beside_its_line(hole, hole.reach_to(0))
+  proof @is_spared_beyond(@bounds(), hole, hole.reach)
+  proof @is_spared_beside_its_line(hole, hole.reach)
   @bounds().is_far_from(hole)
-    or @side_of_square(hole.center.x, hole.center.y, hole.reach_to(0) + 1) != 0
+    or @side_of_square(hole.center.x, hole.center.y, hole.reach + 1) != 0
     or hole.clears(@offset_of(hole.center.exact), 0)
 }

@@ -23,16 +23,38 @@ pub spec fn Drilling.is_inside(self, circle: Circle) -> Bool {
   room >= 2 * @wall and excess(offset, room) < 0 and excess(offset, room - 2 * @wall) <= 0
 }
 
-pub data NewHole { center: RoundedSpot, diameter: Diameter, wall: Allowance }
+pub type NewHole {
+  pub readonly center: RoundedSpot,
+  pub readonly diameter: Diameter,
+  pub readonly wall: Allowance,
+  pub readonly reach: i128,  // This includes the wall. It's kept, as each side of a polygon asks.
+}
+  claim @diameter.units + 2 * @wall.units < 2_000_000 * @reach
 
 pub spec fn NewHole.drilling(self) -> Drilling {
   Drilling { at: @center.position(), diameter: @diameter.units, wall: @wall.units }
 }
 
-// The diameter of the hole with its wall on both sides, in millionths.
-fn NewHole.width(self) -> i128 { i128(@diameter.units) + 2 * i128(@wall.units) }
+// The diameter of a hole with its wall on both sides, in millionths.
+fn width_with_wall(diameter: Diameter, wall: Allowance) -> i128 {
+  i128(diameter.units) + 2 * i128(wall.units)
+}
 
-// A circle of this diameter is clear unless its center is this near. For a point, pass 0.
+pub fn NewHole.new(take spot: Spot, diameter: Diameter, wall: Allowance) -> NewHole {
+  claim result.drilling()
+    == Drilling { at: (old spot).position(), diameter: diameter.units, wall: wall.units }
+
+  NewHole {
+    center: RoundedSpot(spot),
+    diameter,
+    wall,
+    reach: reach(width_with_wall(diameter, wall)),
+  }
+}
+
+fn NewHole.width(self) -> i128 { width_with_wall(@diameter, @wall) }
+
+// A circle of this diameter is clear unless its center is this near.
 pub fn NewHole.reach_to(self, diameter: Length) -> i128 { reach(@width() + diameter.units) }
 
 // Returns true if there's enough metal between the hole and a circle at this offset from it. A gap
