@@ -1,98 +1,149 @@
 # holematch
 
-Lists every way to lay a bracket on a plate so that two or more of their holes line up exactly,
-face up or flipped. The placements with the most matches come first, each with the holes that are
-still to drill. A placement is left out if one of those would overlap or touch a hole in the plate,
-or be where the plate can't take it.
+You have a bracket to fit, and a plate that's already full of holes, and you'd rather not drill
+more. holematch lists every way to lay the bracket on the plate, face up or flipped, so that two or
+more of their holes line up exactly. The placements with the most matches come first, and each says
+where to drill the holes that are still missing.
 
-## Running it
+## Finding the placements
 
-    stet build -o holematch
-    ./holematch examples/bracket.txt examples/plate.txt --top 1
+Describe each part in a text file, with a line for each hole. This is examples/bracket.txt:
 
-prints
+```
+# X   Y   DIAMETER
+0     0   4
+50    0   5
+0     20  3
+25    11  3.5
+```
 
-    The best 1 of 4 placements.
+This is examples/plate.txt:
 
-    1. 3 of 4 holes line up
-      face up, turned about 53.130 degrees (cos 3/5, sin 4/5)
-      origin at (100, 100)
-      (0, 0): lines up with (100, 100)
-      (50, 0): lines up with (130, 140)
-      (0, 20): lines up with (84, 112)
-      (25, 11): drill 3.5 at (531/5, 633/5), about (106.200, 126.600)
+```
+# X   Y    DIAMETER
+100   100  4
+130   140  5
+84    112  3
+140   100  12
+```
+
+Build the program in the project's top folder, and give it the bracket and then the plate:
+
+```
+stet build -o holematch
+./holematch examples/bracket.txt examples/plate.txt --top 1
+```
+
+It finds four placements, and `--top 1` has it print just the best:
+
+```
+The best 1 of 4 placements.
+
+1. 3 of 4 holes line up
+  face up, turned about 53.130 degrees (cos 3/5, sin 4/5)
+  origin at (100, 100)
+  (0, 0): lines up with (100, 100)
+  (50, 0): lines up with (130, 140)
+  (0, 20): lines up with (84, 112)
+  (25, 11): drill 3.5 at (531/5, 633/5), about (106.200, 126.600)
+```
 
 To lay the bracket, flip it if it says so (x becomes -x), turn it counterclockwise about its (0, 0),
 and move that point to the "origin". On each hole's line, the position before the colon is on the
-bracket, and the one after it is on the plate, which is the part that's drilled.
+bracket, and the one after it is on the plate, which is the part that's drilled. Here three holes
+line up, and you drill a fourth with a diameter of 3.5.
 
-Each file has a line `X Y DIAMETER` for each hole, and `#` starts a comment. Centers are whole
-numbers, with y pointing up, and a diameter may have six decimal places. Use one unit for all of
-them, so for a center at 12.5 mm, write everything in tenths.
+### The files
 
-The program can't tell if a file has lost holes or corners, and may then tell you to drill into a
-lost hole. That can happen if a file is cut short, or if two are joined and the first has no final
-line break, so that `30 0 5 # last` and `10 21 6` become one line.
+A hole's line is `X Y DIAMETER`, and `#` starts a comment. Centers are whole numbers, with y
+pointing up, and a diameter may have six decimal places. Use one unit for all of them, so for a
+center at 12.5 mm, write everything in tenths.
+
+### The options
 
 | Option | Effect |
 |-|-|
-| `--tolerance LENGTH` | Diameters match if they differ by at most this. Without it, they must be equal. Centers always have to coincide exactly. |
-| `--wall LENGTH` | The least metal to leave around a new hole. It's 0 without it. |
-| `--oversize LENGTH` | How much larger in diameter you drill a new hole than the bracket's. It's 0 without it. |
-| `--top N` | Prints only the best N placements. |
+| `--tolerance LENGTH` | Diameters match if they differ by at most this. Centers always have to coincide exactly. |
+| `--wall LENGTH` | At least this much metal has to be left around a new hole. |
+| `--oversize LENGTH` | A new hole is drilled this much larger in diameter than the bracket's. |
+| `--top N` | Only the best N placements are printed. |
 
-A LENGTH is from 0 to 9223372036854.775807, with at most six decimal places. An option that's given
-twice takes its last value, with no warning, so `--wall 3 --wall 0` asks for no wall.
+A LENGTH is from 0 to 9223372036854.775807, with at most six decimal places. Each is 0 unless you
+give it.
 
-It exits with 0 if there's a placement, 1 if there's none, 2 for a bad file or option, and 3 if the
-output couldn't be written. If its reader goes away, as with `| head`, it exits with 141.
+### The exit codes
 
-### Outlines, no-drill areas and the wall
+The program exits with 0 if there's a placement, 1 if there's none, 2 for a bad file or option, and
+3 if the output couldn't be written. If its reader goes away, as with `| head`, it exits with 141.
+
+## Outlines, no-drill areas and the wall
 
 Anywhere among its holes, a file may have one `outline` line, for the part's edge, and any number of
 `nodrill` lines, for welds, ribs and windows. Either word is followed by either shape:
 
-    outline polygon 0 0  300 0  300 100  100 100  100 300  0 300
-    nodrill circle 50 50 12.5
+```
+outline polygon 0 0  300 0  300 100  100 100  100 300  0 300
+nodrill circle 50 50 12.5
+```
 
 A circle takes the same numbers as a hole. A polygon takes three or more corners in whole numbers,
-either way round, and the last joins the first. It may be concave, but no corner may be repeated,
-and its sides may not cross or touch. No hole's center may be outside its file's outline, though it
-may be on the edge. Areas may overlap anything. Without an outline the plate is endless. The
-bracket's shapes are checked, but have no effect.
+either way round, and the last joins the first. It may be concave, but its sides may not cross or
+touch, and no corner may be repeated, so don't end with the first one again. No hole's center may be
+outside its file's outline, though it may be on the edge. Areas may overlap anything. Without an
+outline the plate is endless. The bracket's shapes are checked, but have no effect.
 
-Each hole to drill has to be wholly inside the outline and wholly outside every area, with its rim
-at least the wall away from the outline, each area and each of the plate's holes. A gap that equals
-the wall is enough, but touching never is. A hole that lines up needs none of this, and no wall is
-needed between two new holes. If these limits remove any placement, a line under the heading counts
-each under the first reason that applies:
+The wall is measured from a new hole's rim to the outline, to each area and to each of the plate's
+holes. A gap that equals the wall is enough, but touching never is. No wall is needed between two
+new holes.
 
-    Left out: 1,360 by the outline, 144 by no-drill areas, 892 by walls to holes.
+## Drilling oversize
 
-Gaps are judged at the exact position, and the "about" position may be up to 0.00071 from it. So a
-wall of 0.001 keeps a hole clear when it's drilled at its "about" position.
+With `--oversize 0.5`, the last line of the example gives the larger size that you drill:
 
-### Drilling oversize
+```
+  (25, 11): drill 4 at (531/5, 633/5), about (106.200, 126.600)
+```
 
-With `--oversize 0.5`, the last line of the first example gives the size that you drill:
+It's this larger hole that needs room, so an oversize can shorten the list. A hole that lines up
+isn't opened up, and whether it does still goes by the two files' diameters and the tolerance.
 
-    (25, 11): drill 4 at (531/5, 633/5), about (106.200, 126.600)
+## Which placements aren't listed
 
-It's this larger hole that has to clear the plate's holes, stay inside the outline, avoid the areas
-and leave the wall, so an oversize can shorten the list. As always, a placement that would overlap
-or touch one of the plate's holes is dropped without a count, and one that fails on a shape or the
-wall is counted on the "Left out" line.
+A placement is judged by the holes that you'd have to drill, at the size that you'd drill them. A
+hole that lines up needs no room.
 
-Two of the bracket's holes are apart if, at their own diameters, they neither touch nor overlap. If
-both are to be drilled, and would touch or overlap at the sizes that are drilled, the placement is
-dropped without a count, even if a shape or the wall would also have left it out. Holes that already
-touch or overlap in the bracket, as in a keyhole, may both be drilled at any oversize.
+A placement is **dropped without a count** in these two cases, whatever else is wrong with it:
 
-A hole that lines up isn't opened up, and whether it does still goes by the two files' diameters and
-the tolerance. An oversize is refused if it's negative, or if adding it to any of the bracket's
-holes gives a diameter that's too large for a file.
+- A new hole would overlap or touch one of the plate's holes.
+- Two new holes would merge, which means that they're apart in the bracket, but would overlap or
+  touch when drilled oversize. Holes are apart if they neither overlap nor touch. So those that
+  already do in the bracket, as in a keyhole, may both be drilled at any oversize.
 
-### Speed
+Otherwise, it's **left out and counted** under the first of these reasons that applies:
+
+1. A new hole wouldn't be wholly inside the outline, or would leave less than the wall to it.
+2. A new hole wouldn't be wholly outside a no-drill area, or would leave less than the wall to it.
+3. A new hole would leave less than the wall to one of the plate's holes.
+
+If any placement is counted, a line under the heading gives the three counts:
+
+```
+Left out: 1,360 by the outline, 144 by no-drill areas, 892 by walls to holes.
+```
+
+## Things to watch for
+
+- Gaps are judged at the exact position, and the "about" position may be up to 0.00071 from it. A
+  wall of 0.001 keeps a hole clear when it's drilled at its "about" position.
+- The program can't tell if a file has lost holes or corners, and may then tell you to drill into a
+  lost hole. That can happen if a file is cut short, or if two are joined and the first has no final
+  line break, so that `30 0 5 # last` and `10 21 6` become one line.
+- An option that's given twice takes its last value, with no warning, so `--wall 3 --wall 0` asks
+  for no wall.
+- An oversize is refused if it takes any of the bracket's diameters above the largest LENGTH, even
+  one that's never drilled.
+
+## Speed
 
 On four cores, 8 holes on a grid of 10,000 take about 2 seconds and 230 MB to find half a million
 placements. Grids on grids are slow: 100 holes on 900 take about a minute. `--top` only saves the
@@ -107,8 +158,9 @@ across the whole plate cost the most: 2,000 of them take about 20 seconds.
 
 ## What's proved
 
-These hold for any files and options that are accepted. Throughout, a hole to drill is judged at its
-exact position, and not its "about" one, and at its diameter plus the oversize.
+Stet's prover has shown that these statements hold for any files and options that are accepted.
+Throughout, a hole to drill has its diameter plus the oversize, and is judged at its exact position,
+and not its "about" one.
 
 **Reading.** Each line that isn't blank or a comment gives a hole, the outline or an area with that
 line's numbers, and none is made up. A line here is one that ends with LF or CR LF.
@@ -154,24 +206,46 @@ The program would crash, and not print a wrong answer, if one of these failed:
 
 ## What's only tested
 
-- That a valid file is accepted, and what's said about one that isn't; the options; the exit codes.
-- That a tangled polygon, a repeated corner or a hole outside the outline is refused.
-- That a comment or a shape is refused if another kind of line break could hide a hole in it.
-- That the search is given the bracket, the plate, the tolerance, the wall and the oversize that you
+These statements are tried on examples and on drawn inputs, but aren't proved:
+
+- A valid file is accepted, and a refusal says what's wrong. The options and the exit codes work as
+  described above.
+- A tangled polygon, a repeated corner or a hole outside the outline is refused.
+- A comment or a shape is refused if another kind of line break could hide a hole in it.
+- The search is given the bracket, the plate, the tolerance, the wall and the oversize that you
   named.
-- Putting the printed parts together into the list: that just the kept placements are printed, the
+- The printed parts are put together rightly. That covers printing just the kept placements, the
   heading with the "Left out" line under it, `--top`, and each entry's number and count.
-- That each hole of the bracket gets its line, with the right position before the colon.
-- Writing each drill's size in digits, the degrees after "about", that fractions are in lowest
-  terms, and that decimals are given just when a position isn't whole.
-- The order of placements that have the same count, side and angle.
-- That the program finishes without a crash.
+- Each hole of the bracket gets its line, with the right position before the colon.
+- The digits of each drill's size are right, as are the degrees after "about". Fractions are in
+  lowest terms, and decimals are given just when a position isn't whole.
+- Placements that have the same count, side and angle come in the order that NOTES.md gives.
+- The program finishes without a crash.
 
 The tests run the command on drawn patterns of up to 12 and 36 holes, out to the ends of 64 bits.
 They read its text back, lay the bracket as described above, and check every line in arithmetic of
-their own (src/testing/builder.tests). The placements are compared with a model that tries every pair of
-holes, and for centers from -10 to 10, with one that tries every turn. Lists with shapes and a wall
-are compared with a model that measures every gap (src/testing/limits_model.tests). That model and the one
-of pairs are tried with an oversize too. The built program is also run on a plate of 10,000 holes,
-and timed with wide holes among them, and with 100 corners and 20 areas. Long plates of 100,000
-holes are timed upright, and in other shapes, against the same holes along x.
+their own. The placements are also compared with three slow models. One tries every pair of holes,
+one tries every turn for centers from -10 to 10, and one measures every gap to the shapes and holes.
+The first and the last are tried with an oversize too.
+
+The built program is run on a plate of 10,000 holes, and timed with wide holes among them, and with
+100 corners and 20 areas. Long plates of 100,000 holes are timed upright, and in other shapes,
+against the same holes along x.
+
+## Working on the code
+
+Run `stet test` as you work, and `sh .ci/run` to check every proof and test. NOTES.md has the rules
+that a change has to keep. A run goes through these modules in src/:
+
+1. main.stet reads the options, pattern.stet parses each file, and job.stet holds the result.
+2. search.stet tries the pairs that pair_index.stet offers, and asks plate.stet what each hole lands
+   on. The rules that it has to meet are in fit.stet and merging.stet.
+3. ranking.stet sorts the placements, and limits.stet leaves out those that are counted.
+4. report.stet writes the list.
+
+The other modules are mostly geometry, and the lemmas are in src/proofs/. A module's tests are
+beside it, those of the whole command are in src/end_to_end/, and the models and helpers are in
+src/testing/. The scripts in test/ run the built program.
+
+The spec functions and the tests' models look like copies of the code that they check. Keep them
+separate from it, or one slip would change both.

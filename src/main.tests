@@ -54,22 +54,27 @@ test "a reader that goes away ends the tool with 141" with scenarios {
 
 const example_bracket: [u8] = embed "../examples/bracket.txt"
 const example_plate: [u8] = embed "../examples/plate.txt"
+const readme: [u8] = embed "../README.md"
 
-test "the README's example" with scenarios {
+test "the README's example runs as it's shown" with scenarios {
+  stdout = """
+    The best 1 of 4 placements.
+
+    1. 3 of 4 holes line up
+      face up, turned about 53.130 degrees (cos 3/5, sin 4/5)
+      origin at (100, 100)
+      (0, 0): lines up with (100, 100)
+      (50, 0): lines up with (130, 140)
+      (0, 20): lines up with (84, 112)
+      (25, 11): drill 3.5 at (531/5, 633/5), about (106.200, 126.600)
+
+    """
   with_tool(() => {
     write_file("bracket", example_bracket)
     write_file("plate", example_plate)
-    expect run_command("bracket plate --top 1").stdout == """
-      The best 1 of 4 placements.
-
-      1. 3 of 4 holes line up
-        face up, turned about 53.130 degrees (cos 3/5, sin 4/5)
-        origin at (100, 100)
-        (0, 0): lines up with (100, 100)
-        (50, 0): lines up with (130, 140)
-        (0, 20): lines up with (84, 112)
-        (25, 11): drill 3.5 at (531/5, 633/5), about (106.200, 126.600)
-
-      """
+    expect run_command("bracket plate --top 1") == CommandResult { stdout }
   })
+
+  expect readme.contains(example_bracket) and readme.contains(example_plate)
+  expect readme.contains(stdout)
 }
