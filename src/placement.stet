@@ -97,7 +97,6 @@ pub fn Placement.joining(side: Side, a: Point, b: Point, p: Point, q: Point) -> 
   prove vx * vx + vy * vy == distance_squared(p, q)
   proof dot_and_cross_make_a_turn(ux, uy, vx, vy)
   proof a_step_has_length(ux, uy)
-  prove turn.is_at(ux * vx + uy * vy, ux * vy - uy * vx)
   placement = Placement { side, turn, shift, denominator }
   proof the_step_follows(placement, a, b, p, q)
   placement

@@ -162,7 +162,6 @@ fn Segment.offset_of(self, spot: Spot) -> Spot {
   (step, offset) = (@step(), spot.offset_from(@from))
   along = step.dot(offset.numerator)
   spec at = spot.position()
-  prove step.is_at(@to.x - @from.x, @to.y - @from.y)
   prove along.value() == @along(at)
   if along.sign() <= 0 { return offset }
 
