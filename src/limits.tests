@@ -110,7 +110,7 @@ test "holes that line up aren't opened up" {
   expect tally(pair, pair + "3 0 1\noutline circle 15 0 30", wall: 1, oversize: 100) == [2, 0, 0, 0]
 }
 
-test "a placement that runs two holes together is rejected, and isn't counted as left out" {
+test "a placement that merges two holes is rejected, and isn't counted as left out" {
   expect tally(bracket + "17 20 6", pair, oversize: 2) == [0, 0, 0, 0]
   expect tally(bracket + "17 20 6", pair, wall: 100, oversize: 2) == [0, 0, 0, 0]
   expect tally(bracket + "17 20 6", pair + "nodrill circle 10 0 90", oversize: 2) == [0, 0, 0, 0]

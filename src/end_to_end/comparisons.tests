@@ -100,7 +100,7 @@ test "an oversize does remove some of the drawn placements" with scenarios {
   })
 }
 
-test "close holes are drilled oversize just when the model allows it" (seed: u64) with scenarios {
+test "huddled holes are drilled oversize just when the model allows it" (seed: u64) with scenarios {
   case = draw_huddle(seed)
   with_tool(() => {
     _ = compare_with_oversize(Case { ..case, oversize: 0 }, case.oversize)
@@ -108,7 +108,7 @@ test "close holes are drilled oversize just when the model allows it" (seed: u64
 }
 
 // With only the two far holes on the plate, a drill in the huddle has nothing else to break into.
-test "the drawn huddles are sometimes run together, and sometimes not" with scenarios {
+test "the drawn huddles sometimes merge, and sometimes don't" with scenarios {
   with_tool(() => {
     var removed = Set<Int>()
     for seed in 0..40 {
