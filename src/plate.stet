@@ -144,13 +144,16 @@ fn Group.landing(self, placed: PlacedHole, tolerance: Allowance) -> Landing {
     invariant every seen in nearby[..index] { not is_match(at, placed.diameter, tolerance, seen) }
     invariant meets_a_hole == any seen in nearby[..index] { meets(at, drill_units, seen) }
 
+    // The lookup may return a whole column or row, and most of that is too far to matter, so this
+    // test comes first. Once a hole is met, only a match matters, which is quicker to rule out.
+    if not meets_a_hole and not spot.is_near(hole.center, longest_reach) { continue }
+
     // A match needs no drilling, so it wins even if another hole overlaps it.
     if spot.is_at(hole.center) and are_compatible(placed.diameter, hole.diameter, tolerance) {
       return :lines_up(hole)
     }
 
-    // The lookup may return a whole column or row, and most of that is too far to need fractions.
-    if not meets_a_hole and spot.is_near(hole.center, longest_reach) {
+    if not meets_a_hole {
       meets_a_hole = would_meet(spot.exact, placed.drill_size, hole)
     }
   }

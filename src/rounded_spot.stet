@@ -47,5 +47,7 @@ pub fn reach(width: i128) -> i128 { width / units_per_radius + 1 }
 
 // Returns true if the point is within this distance of (x, y) along both axes.
 pub fn RoundedSpot.is_near(self, point: Point, distance: i128) -> Bool {
-  point.x - distance <= @x <= point.x + distance and point.y - distance <= @y <= point.y + distance
+  // This is mostly asked of each hole in a column, where it's y that rules them out. The sums are
+  // on the spot's side, so that they're the same for each hole.
+  @y - distance <= point.y <= @y + distance and @x - distance <= point.x <= @x + distance
 }
